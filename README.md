@@ -1,0 +1,3 @@
+# flashrec
+
+A record store for simulated flash, which saves small edits without erasing. See SPEC.md.
