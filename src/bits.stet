@@ -14,6 +14,12 @@ pub fn can_become(from: [u8], to: [u8]) -> Bool {
   from.size == to.size and every i in 0..from.size { only_clears(from[i], to[i]) }
 }
 
+// Whether each bit of `middle` is as it was in `from`, or as it was going to be in `to`. This is
+// all that's known of a byte after a power cut.
+pub spec fn is_between(from: u8, middle: u8, to: u8) -> Bool {
+  (middle ^ from) & (middle ^ to) == 0
+}
+
 pub fn is_clear(byte: u8, bit: Int) -> Bool {
   require 0 <= bit < 8
 

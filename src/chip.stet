@@ -1,5 +1,6 @@
 // The simulated flash chip. This is the only module that can change a cell.
-import ./bits { can_become, erased_byte }
+import ./bits { can_become, erased_byte, is_between }
+import ./power { Power, PowerCut }
 
 // A page describes its own parts with 16-bit sizes, which is what limits a block.
 pub type BlockSize = Int where 64 <= it <= 65_536
@@ -8,7 +9,11 @@ pub data Block { cells: List<u8>, erases: Int = 0 }
 
 pub fn Block.blank(size: BlockSize) -> Block { Block { cells: List.filled(size, erased_byte) } }
 
-pub type Chip { pub readonly block_size: BlockSize, pub readonly blocks: List<Block> }
+pub type Chip {
+  pub readonly block_size: BlockSize,
+  pub readonly blocks: List<Block>,
+  pub power: Power = :steady,
+}
   claim every block in @blocks { block.cells.size == @block_size }
 
 pub fn Chip.new(block_size: BlockSize, take blocks: List<Block>) -> Chip {
@@ -27,22 +32,55 @@ pub fn Chip.cells(self, block: Size) -> [u8] {
   @blocks[block].cells
 }
 
-pub fn Chip.write(edit self, block: Size, at: Size, bytes: [u8]) {
-  require block < @blocks.size, at + bytes.size <= @block_size
-
-  // No write needs a zero to become a one. Every caller has to prove it.
-  proved require can_become(@cells(block)[at..at + bytes.size], bytes)
-  claim @cells(block)[at..at + bytes.size] == bytes
-
-  // Like a real chip, this one would leave a zero as it is.
-  for i, byte in bytes { @blocks[block].cells[at + i] &= byte }
+// Whether the chips' cells differ only in bytes `from..to` of one block.
+pub spec fn differ_only_in(before: Chip, after: Chip, block: Int, from: Int, to: Int) -> Bool {
+  after.block_size == before.block_size
+    and after.blocks.size == before.blocks.size
+    and 0 <= block < before.blocks.size
+    and (every other in 0..before.blocks.size {
+      other == block or after.blocks[other] == before.blocks[other]
+    })
+    and every i in 0..before.block_size {
+      from <= i < to or after.blocks[block].cells[i] == before.blocks[block].cells[i]
+    }
 }
 
-pub fn Chip.erase(edit self, block: Size) {
-  require block < @blocks.size
-  claim every cell in @cells(block) { cell == erased_byte }
-  claim @blocks[block].erases == (old @blocks)[block].erases + 1
+pub fn Chip.write(edit self, block: Size, at: Size, bytes: [u8]) fails PowerCut {
+  require block < @blocks.size, at + bytes.size <= @block_size
 
+  // No write needs a zero to become a one. Every caller has to prove it, and the chip checks it
+  // too.
+  require can_become(@cells(block)[at..at + bytes.size], bytes)
+  proved require can_become(@cells(block)[at..at + bytes.size], bytes)
+
+  claim differ_only_in(old self, self, block, at, at + bytes.size)
+  claim @blocks[block].erases == (old @blocks)[block].erases
+  claim if succeeds { @cells(block)[at..at + bytes.size] == bytes }
+  claim if fails { @cells(block)[at..at + bytes.size] != bytes }
+  claim every i in 0..bytes.size {
+    is_between((old self).cells(block)[at + i], @cells(block)[at + i], bytes[i])
+  }
+
+  reached = @power.drive(@blocks[block].cells[at..at + bytes.size], bytes)
+  @blocks[block].cells[at..at + bytes.size].copy_from(reached)
+  if reached != bytes { fail PowerCut {} }
+}
+
+// An erase that's interrupted has still worn the block, so it counts.
+pub fn Chip.erase(edit self, block: Size) fails PowerCut {
+  require block < @blocks.size
+  claim differ_only_in(old self, self, block, 0, @block_size)
+  claim if succeeds {
+    every cell in @cells(block) { cell == erased_byte }
+  }
+
+  claim @blocks[block].erases
+    == (old @blocks)[block].erases + if (old @power).is_off() { 0 } else { 1 }
+
+  if @power.is_off() { fail PowerCut {} }
   @blocks[block].erases += 1
-  @blocks[block].cells.fill(erased_byte)
+
+  blank = List.filled(@block_size, erased_byte)
+  @blocks[block].cells = @power.drive(@blocks[block].cells, blank)
+  if @blocks[block].cells != blank { fail PowerCut {} }
 }
