@@ -50,7 +50,6 @@ pub fn Chip.write(edit self, block: Size, at: Size, bytes: [u8]) fails PowerCut 
 
   // No write needs a zero to become a one. Every caller has to prove it, and the chip checks it
   // too.
-  require can_become(@cells(block)[at..at + bytes.size], bytes)
   proved require can_become(@cells(block)[at..at + bytes.size], bytes)
 
   claim differ_only_in(old self, self, block, at, at + bytes.size)
@@ -61,8 +60,10 @@ pub fn Chip.write(edit self, block: Size, at: Size, bytes: [u8]) fails PowerCut 
     is_between((old self).cells(block)[at + i], @cells(block)[at + i], bytes[i])
   }
 
-  reached = @power.drive(@blocks[block].cells[at..at + bytes.size], bytes)
-  @blocks[block].cells[at..at + bytes.size].copy_from(reached)
+  edit cells = @blocks[block].cells[at..at + bytes.size]
+  if not can_become(cells, bytes) { panic("a write can't turn a zero into a one") }
+  reached = @power.drive(cells, bytes)
+  cells.copy_from(reached)
   if reached != bytes { fail PowerCut {} }
 }
 
