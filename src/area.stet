@@ -5,7 +5,7 @@
 //
 // Only the last cleared mark counts, so every edit takes effect by clearing a single bit, which a
 // power cut can't leave half done. A tally is an area whose slots have no data.
-import ./bits { is_between, is_clear }
+import ./bits { can_become, is_between, is_clear }
 import ./chip { Chip, differ_only_in }
 import ./power { PowerCut }
 
@@ -61,4 +61,79 @@ pub fn Area.advance(self, edit chip: Chip, block: Size, steps: Size) fails Power
   }
 
   chip.write(block, at, [marked])
+}
+
+fn Area.data_at(self, slot: Size) -> Size {
+  require slot < @slots()
+  claim @at + (@slots() + 7) / 8 <= result and result + @width <= @end
+
+  @at + (@slots() + 7) / 8 + slot * @width
+}
+
+pub fn Area.data(self, cells: [u8], slot: Size) -> [u8] {
+  require @end <= cells.size, slot < @slots()
+  claim result.size == @width
+
+  cells[@data_at(slot)..@data_at(slot) + @width]
+}
+
+// The data of the newest patch.
+pub fn Area.latest(self, cells: [u8]) -> [u8]? {
+  require @end <= cells.size
+
+  used = @used(cells)
+  if used == 0 { none } else { @data(cells, used - 1) }
+}
+
+// The first slot after the newest patch that can take `data`. A slot that a power cut left half
+// written is passed over only if it has a zero where the data needs a one.
+fn Area.free_slot(self, cells: [u8], data: [u8]) -> Size? {
+  require @end <= cells.size
+  claim if result is some(slot) {
+    @used(cells) <= slot < @slots() and can_become(@data(cells, slot), data)
+  }
+
+  claim (result is none) == @has_no_slot_for(cells, data)
+
+  for slot in @used(cells)..@slots() {
+    if can_become(@data(cells, slot), data) { return slot }
+  }
+
+  none
+}
+
+pub spec fn Area.has_no_slot_for(self, cells: [u8], data: [u8]) -> Bool {
+  require @end <= cells.size
+
+  every slot in @used(cells)..@slots() { not can_become(@data(cells, slot), data) }
+}
+
+// Makes `data` the newest patch. Returns false, and writes nothing, if no slot can take it.
+pub fn Area.patch(self, edit chip: Chip, block: Size, data: [u8]) -> Bool fails PowerCut {
+  require block < chip.blocks.size, @end <= chip.block_size, data.size == @width
+  spec before = (old chip).cells(block)
+  claim differ_only_in(old chip, chip, block, @at, @end)
+  claim if succeeds { result == not @has_no_slot_for(before, data) }
+  claim if succeeds and not result { chip == old chip }
+  claim if succeeds and result {
+    @used(chip.cells(block)) > 0 and @data(chip.cells(block), @used(chip.cells(block)) - 1) == data
+  }
+
+  // Wherever the power fails, the newest patch is the one from before.
+  claim if fails { @reads_same(before, chip.cells(block)) }
+
+  slot = @free_slot(chip.cells(block), data) else return false
+  steps = slot + 1 - @used(chip.cells(block))
+
+  // The data has to be complete before its mark is cleared.
+  chip.write(block, @data_at(slot), data)
+  @advance(edit chip, block, steps)
+  true
+}
+
+pub spec fn Area.reads_same(self, before: [u8], after: [u8]) -> Bool {
+  require @end <= before.size, @end <= after.size
+
+  used = @used(before)
+  @used(after) == used and (used == 0 or @data(after, used - 1) == @data(before, used - 1))
 }
