@@ -5,7 +5,7 @@
 //
 // Only the last cleared mark counts, so every edit takes effect by clearing a single bit, which a
 // power cut can't leave half done. A tally is an area whose slots have no data.
-import ./bits { can_become, is_between, is_clear }
+import ./bits { can_become, erased_byte, is_between, is_clear }
 import ./chip { Chip, differ_only_in }
 import ./power { PowerCut }
 
@@ -93,7 +93,9 @@ fn Area.free_slot(self, cells: [u8], data: [u8]) -> Size? {
     @used(cells) <= slot < @slots() and can_become(@data(cells, slot), data)
   }
 
-  claim (result is none) == @has_no_slot_for(cells, data)
+  claim every slot in @used(cells)..(result else @slots()) {
+    not can_become(@data(cells, slot), data)
+  }
 
   for slot in @used(cells)..@slots() {
     if can_become(@data(cells, slot), data) { return slot }
@@ -108,16 +110,27 @@ pub spec fn Area.has_no_slot_for(self, cells: [u8], data: [u8]) -> Bool {
   every slot in @used(cells)..@slots() { not can_become(@data(cells, slot), data) }
 }
 
+pub spec fn Area.has_blank_slot(self, cells: [u8]) -> Bool {
+  require @end <= cells.size
+
+  any slot in @used(cells)..@slots() {
+    every byte in @data(cells, slot) { byte == erased_byte }
+  }
+}
+
 // Makes `data` the newest patch. Returns false, and writes nothing, if no slot can take it.
 pub fn Area.patch(self, edit chip: Chip, block: Size, data: [u8]) -> Bool fails PowerCut {
   require block < chip.blocks.size, @end <= chip.block_size, data.size == @width
   spec before = (old chip).cells(block)
   claim differ_only_in(old chip, chip, block, @at, @end)
   claim if succeeds { result == not @has_no_slot_for(before, data) }
+  claim if succeeds and @has_blank_slot(before) { result }
   claim if succeeds and not result { chip == old chip }
   claim if succeeds and result {
     @used(chip.cells(block)) > 0 and @data(chip.cells(block), @used(chip.cells(block)) - 1) == data
   }
+
+  claim if succeeds and result and @width == 0 { @used(chip.cells(block)) == @used(before) + 1 }
 
   // Wherever the power fails, the newest patch is the one from before.
   claim if fails { @reads_same(before, chip.cells(block)) }
