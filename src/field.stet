@@ -9,8 +9,8 @@ import ./power { PowerCut }
 pub data Field { kind: Kind, base: u32, at: Offset, split: Offset, end: Offset }
   where at <= split <= end, base <= kind.max
 
-// What one of a counter's patch slots takes up. A step of up to this many is cheaper in the tally.
-pub const counter_patch_bits = 8 * Kind.counter.width + 1
+// Whether a counter's step takes no more bits in its tally than in a patch slot.
+fn suits_tally(step: Int) -> Bool { 0 < step <= Kind.counter.patch_bits() }
 
 pub fn Field.tally(self) -> Area { Area { at: @at, end: @split, width: 0 } }
 
@@ -76,7 +76,7 @@ fn Field.update_counter(self, edit chip: Chip, block: Size, value: u32) -> Bool 
   step = Int(value) - Int(@value(chip.cells(block)))
   fits_tally = 0 < step <= @tally().slots() - tallied
 
-  if not fits_tally or step > counter_patch_bits {
+  if not (fits_tally and suits_tally(step)) {
     if @patches().patch(edit chip, block, (value -% u32(tallied)).le_bytes()) { return true }
   }
 

@@ -2,11 +2,15 @@
 
 // `width` is the bytes of data in one of its patch slots. A flag's has none: a patch is only
 // written when the value changes, so its mark alone says that the flag has flipped.
-pub table Kind | width: Int | max: u32    | expected: Str {
-  counter      | 4          | 0xffff_ffff | "a number from 0 to 4294967295"
-  flag         | 0          | 1           | "on or off"
-  color        | 3          | 0xff_ffff   | "six hex digits, as in ff8800"
+// `min_room` is the bytes that one slot takes, with a byte of tally for a counter.
+pub table Kind | width: Int | min_room: Size | max: u32    | expected: Str {
+  counter      | 4          | 6              | 0xffff_ffff | "a number from 0 to 4294967295"
+  flag         | 0          | 1              | 1           | "on or off"
+  color        | 3          | 4              | 0xff_ffff   | "six hex digits, as in ff8800"
 }
+
+// The bits that one patch takes, with its mark.
+pub fn Kind.patch_bits(self) -> Size { 8 * @width + 1 }
 
 pub fn Kind.parse(self, text: Str) -> u32? {
   claim if result is some(value) { value <= @max }

@@ -1,0 +1,148 @@
+// Divides a page's space among its fields. All sizes are in bytes.
+import ./kind { Kind }
+
+// How a field used its room in the page that's being replaced.
+pub data Usage { kind: Kind, room: Size, used: Size, is_used_up: Bool } where kind.min_room <= room
+
+// With no use to go by, each field gets room for about the same number of patches.
+pub fn first_rooms(kinds: [Kind], space: Size) -> List<Size> {
+  proved require kinds.size > 0 and kinds.sum(kind => kind.min_room) <= space
+  claim result.size == kinds.size and result.sum() == space
+  claim every i, kind in kinds { result[i] >= kind.min_room }
+
+  minimums = kinds.map(kind => kind.min_room)
+  plus(minimums, divide(space - minimums.sum(), kinds.map(kind => kind.patch_bits())))
+}
+
+// The fields that used up their room are served first, and the others share what's left.
+pub fn next_rooms(usages: [Usage]) -> List<Size> {
+  // The page is divided exactly, and every field has room for an update.
+  claim result.size == usages.size and result.sum() == usages.sum(usage => usage.room)
+  claim every i, usage in usages { result[i] >= usage.kind.min_room }
+
+  // A field that used up its room never loses any.
+  claim every i, usage in usages { not usage.is_used_up or result[i] >= usage.room }
+
+  // It gains a slot's worth or more, unless the fields with room left don't have that much to give.
+  claim every i, usage in usages {
+    if usage.is_used_up and result[i] < usage.room + usage.kind.min_room {
+      every j, other in usages {
+        other.is_used_up or result[j] - other.kind.min_room < usage.kind.min_room
+      }
+    }
+  }
+
+  fair = fair_shares(
+    usages.sum(usage => usage.room),
+    before: usages.map(usage => usage.room),
+    used: usages.map(usage => usage.used),
+    guess: usages.map(usage => usage.kind.patch_bits()),
+  )
+
+  var rooms = usages.map(usage => usage.guaranteed_room())
+  var left: Size = usages.sum(usage => usage.room) - rooms.sum()
+  add_one_slot_each(usages, edit rooms, edit left)
+  top_up(usages, fair, edit rooms, edit left)
+
+  weights = List.filled_by(usages.size, i => {
+    if usages[i].is_used_up { Size(0) } else { Size(max(fair[i] - rooms[i], 1)) }
+  })
+
+  prove weights.sum() > 0 or every usage in usages { usage.is_used_up }
+  plus(rooms, divide(left, weights))
+}
+
+fn Usage.guaranteed_room(self) -> Size {
+  if @is_used_up { @room } else { @kind.min_room }
+}
+
+// Each field that used up its room gains one slot before any gains two, so that the first of them
+// can't take all that there is.
+fn add_one_slot_each(usages: [Usage], edit rooms: [Size], edit left: Size) {
+  require rooms.size == usages.size
+  claim rooms.sum() + left == (old rooms).sum() + old left and left <= old left
+  claim every i, usage in usages {
+    rooms[i] == (old rooms)[i] + usage.kind.min_room and usage.is_used_up
+      or rooms[i] == (old rooms)[i] and (not usage.is_used_up or left < usage.kind.min_room)
+  }
+
+  for at, usage in usages {
+    invariant rooms.sum() + left == (old rooms).sum() + old left and left <= old left
+    invariant every i in at..usages.size { rooms[i] == (old rooms)[i] }
+    invariant every i in 0..at {
+      rooms[i] == (old rooms)[i] + usages[i].kind.min_room and usages[i].is_used_up
+        or rooms[i] == (old rooms)[i]
+          and (not usages[i].is_used_up or left < usages[i].kind.min_room)
+    }
+
+    if usage.is_used_up and usage.kind.min_room <= left {
+      rooms[at] += usage.kind.min_room
+      left -= usage.kind.min_room
+    }
+  }
+}
+
+// Brings each field that used up its room to its fair share, while there's space left.
+fn top_up(usages: [Usage], fair: [Size], edit rooms: [Size], edit left: Size) {
+  require rooms.size == usages.size, fair.size == usages.size
+  claim rooms.sum() + left == (old rooms).sum() + old left and left <= old left
+  claim every i, usage in usages {
+    if usage.is_used_up { rooms[i] >= (old rooms)[i] } else { rooms[i] == (old rooms)[i] }
+  }
+
+  for at, usage in usages {
+    if usage.is_used_up and rooms[at] < fair[at] {
+      extra = min(fair[at] - rooms[at], left)
+      rooms[at] += extra
+      left -= extra
+    }
+  }
+}
+
+// What each part would get if none had priority. Half of the space follows the latest use. Most of
+// the rest stays where it was, so that one burst doesn't strip the other parts, and a sixteenth
+// follows the first guess, as a cushion for parts that seldom change.
+pub fn fair_shares(space: Size, before: [Size], used: [Size], guess: [Size]) -> List<Size> {
+  require before.size == used.size, before.size == guess.size
+  claim result.size == before.size
+  claim if before.sum() > 0 and guess.sum() > 0 { result.sum() == space }
+
+  by_use = divide(space / 2, if used.sum() > 0 { used } else { before })
+  by_guess = divide(space / 16, guess)
+  plus(plus(by_use, by_guess), divide(space - space / 2 - space / 16, before))
+}
+
+// Divides an amount in proportion to the weights, and loses none of it to rounding.
+fn divide(amount: Size, weights: [Size]) -> List<Size> {
+  claim result.size == weights.size
+  claim result.sum() == if weights.sum() > 0 { amount } else { 0 }
+  claim every share in result { share <= amount }
+
+  var shares = List<Size>(), left = amount, weight_left = weights.sum()
+  for at, weight in weights {
+    invariant weight_left == weights[at..].sum() and shares.sum() + left == amount
+    invariant weight_left > 0 or left == if weights.sum() > 0 { 0 } else { amount }
+
+    share = if weight == 0 { 0 } else { left * weight / weight_left }
+    shares.push(share)
+    left -= share
+    weight_left -= weight
+  }
+
+  shares
+}
+
+fn plus(first: [Size], second: [Size]) -> List<Size> {
+  require first.size == second.size
+  claim result.size == first.size and result.sum() == first.sum() + second.sum()
+  claim every i in 0..first.size { result[i] == first[i] + second[i] }
+
+  var sums = List<Size>()
+  for i in 0..first.size {
+    invariant sums.sum() == first[..i].sum() + second[..i].sum()
+
+    sums.push(first[i] + second[i])
+  }
+
+  sums
+}
