@@ -1,0 +1,141 @@
+// A page holds one record and fills one block: a header, and then each field's room.
+import ./bits { erased_byte }
+import ./chip { BlockSize, Chip, differ_only_in }
+import ./field { Field }
+import ./header { Entry, Header, Malformed }
+import ./kind { Kind }
+import ./layout
+import ./name { Name }
+import ./power { PowerCut }
+
+// `fields` says where each of the header's entries has its room.
+pub type Page {
+  pub readonly header: Header,
+  pub readonly fields: List<Field>,
+  pub readonly header_size: Size,
+  pub readonly size: BlockSize,
+}
+  claim @fields.size == @header.entries.size and @header_size <= @size
+  claim every field in @fields { @header_size <= field.at and field.end <= @size }
+  claim every field in @fields { field.end - field.at >= field.kind.min_room }
+
+  // No two fields share a byte.
+  claim every later in 0..@fields.size {
+    every earlier in 0..later { @fields[earlier].end <= @fields[later].at }
+  }
+
+pub data Declaration { name: Name, kind: Kind }
+
+// Fails unless the header's entries are possible, and their rooms exactly fill the page.
+pub fn Page.of(take header: Header, size: BlockSize) -> Page fails Malformed {
+  claim if succeeds { result.header == old header and result.size == size }
+  claim if succeeds {
+    every i, entry in (old header).entries { is_placed(entry, result.fields[i]) }
+  }
+
+  header_size = header.size()
+  var fields = List<Field>(), at = header_size
+  for i, entry in header.entries {
+    invariant fields.size == i and header_size <= at
+    invariant every j in 0..i { is_placed(header.entries[j], fields[j]) }
+    invariant every field in fields { header_size <= field.at and field.end <= at }
+    invariant every field in fields { field.end - field.at >= field.kind.min_room }
+
+    end = at + entry.tally_size + entry.patch_size
+    if end > size or not is_possible(entry) { fail Malformed {} }
+    fields.push(Field { kind: entry.kind, base: entry.base, at, split: at + entry.tally_size, end })
+    at = end
+  }
+
+  if at != size { fail Malformed {} }
+  Page { header, fields, header_size, size }
+}
+
+fn is_possible(entry: Entry) -> Bool {
+  entry.base <= entry.kind.max
+    and entry.tally_size + entry.patch_size >= entry.kind.min_room
+    and (entry.kind is :counter or entry.tally_size == 0)
+}
+
+spec fn is_placed(entry: Entry, field: Field) -> Bool {
+  field.kind == entry.kind
+    and field.base == entry.base
+    and field.end - field.at == entry.tally_size + entry.patch_size
+}
+
+// The size of the smallest page that can hold such a record.
+pub fn size_needed(record: Name, declared: [Declaration]) -> Size {
+  header.size_for(record, declared.map(field => field.name))
+    + declared.sum(field => field.kind.min_room)
+}
+
+// A new record's page, in which every value is zero. Returns none if the record doesn't fit.
+pub fn Page.first(record: Name, declared: [Declaration], size: BlockSize) -> Page? {
+  require declared.size > 0
+  claim if result is some(page) { page.size == size and page.header.record == record }
+
+  kinds = declared.map(field => field.kind)
+  space = size - header.size_for(record, declared.map(field => field.name))
+  if space < kinds.sum(kind => kind.min_room) { return none }
+
+  var entries = List<Entry>()
+  for i, room in layout.first_rooms(kinds, space) {
+    tally_size = if kinds[i] is :counter { 1 + (room - kinds[i].min_room) / 2 } else { 0 }
+    patch_size = room - tally_size
+    entries.push(Entry { name: declared[i].name, kind: kinds[i], base: 0, tally_size, patch_size })
+  }
+
+  Page.of(Header { record, generation: 0, entries }, size) catch _ {
+    panic("a layout fills its page")
+  }
+}
+
+// Returns none if the block has no whole page.
+pub fn Page.read(cells: [u8]) -> Page? fails Malformed {
+  require 64 <= cells.size <= 65_536
+  claim if succeeds and result is some(page) { page.size == cells.size }
+
+  Page.of(try header.read(cells), cells.size)
+}
+
+// What a block holds just after this page has been written to it.
+pub fn Page.image(self) -> List<u8> {
+  claim result.size == @size
+  claim every i in @header_size..@size { result[i] == erased_byte }
+  claim every field in @fields { field.value(result) == field.base }
+
+  var cells = List.filled(@size, erased_byte)
+  cells[..@header_size].copy_from(@header.sealed())
+  prove every field in @fields { field.value(cells) == field.base } by {
+    field.blank_reads_base(cells)
+  }
+
+  cells
+}
+
+pub fn Page.find_field(self, name: Str) -> Size? {
+  claim if result is some(index) { index < @fields.size and @header.entries[index].name == name }
+
+  try @header.entries.find_where(entry => entry.name == name)
+}
+
+// Changes one field in place. Returns false, and writes nothing, if its room is used up.
+pub fn Page.update(self, edit chip: Chip, block: Size, index: Size, value: u32) -> Bool
+    fails PowerCut {
+  require block < chip.blocks.size, chip.block_size == @size
+  require index < @fields.size, value <= @fields[index].kind.max
+  spec before = (old chip).cells(block)
+
+  // If it finishes, that field has the new value. Nothing else changes, wherever the power fails.
+  claim every i, field in @fields {
+    field.value(chip.cells(block))
+      == if i == index and succeeds and result { value } else { field.value(before) }
+  } by {
+    if i != index { field.reads_only_its_room(before, chip.cells(block)) }
+  }
+
+  claim differ_only_in(old chip, chip, block, @header_size, @size)
+  claim if succeeds and @fields[index].has_room_for(before, value) { result }
+
+  @fields[index].update(edit chip, block, value)
+}

@@ -1,0 +1,45 @@
+import ./chip { Block }
+
+const face = [
+  Declaration { name: "steps", kind: :counter },
+  Declaration { name: "dark", kind: :flag },
+  Declaration { name: "accent", kind: :color },
+]
+
+fn first_face(size: BlockSize) -> Page { Page.first("face", face, size) else panic("it fits") }
+
+fn chip_with(page: Page) -> Chip { Chip.new(page.size, [Block { cells: page.image() }]) }
+
+fn values(page: Page, chip: Chip) -> List<u32> {
+  page.fields.map(field => field.value(chip.cells(0)))
+}
+
+test "a page reads back, before and after edits in place" {
+  page = first_face(each(77, 256, 65_536))
+  var chip = chip_with(page)
+  expect Page.read(chip.cells(0)) == page and values(page, chip) == [0, 0, 0]
+
+  for (index, value) in [(0, u32(5000)), (1, u32(1)), (2, u32(0xff8800))] {
+    expect page.update(edit chip, 0, index, value)
+  }
+
+  expect Page.read(chip.cells(0)) == page and values(page, chip) == [5000, 1, 0xff8800]
+}
+
+test "a record needs room for its header and one update of each field" {
+  expect size_needed("face", face) == 77
+  expect Page.first("face", face, 76) is none
+}
+
+test "a header whose rooms don't fill the page is refused" {
+  expect Page.of(first_face(256).header, each(255, 257)) fails Malformed {}
+}
+
+test "a header with an impossible entry is refused" {
+  var too_large = first_face(256).header, tallied = first_face(256).header
+  too_large.entries[1].base = 2
+  tallied.entries[2].tally_size += 1
+  tallied.entries[2].patch_size -= 1
+  expect Page.of(too_large, 256) fails Malformed {}
+  expect Page.of(tallied, 256) fails Malformed {}
+}
