@@ -41,6 +41,17 @@ pub fn Area.used(self, cells: [u8]) -> Size {
   0
 }
 
+pub fn Area.marked_slots(self, cells: [u8]) -> List<Size> {
+  require @end <= cells.size
+
+  var marked = List<Size>()
+  for slot in 0..@slots() {
+    if @is_marked(cells, slot) { marked.push(slot) }
+  }
+
+  marked
+}
+
 // Moves a tally on by `steps`, however many they are, by clearing one bit.
 pub fn Area.advance(self, edit chip: Chip, block: Size, steps: Size) fails PowerCut {
   require block < chip.blocks.size, @end <= chip.block_size

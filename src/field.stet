@@ -11,7 +11,9 @@ pub data Field { kind: Kind, base: u32, at: Offset, split: Offset, end: Offset }
   where at <= split <= end, base <= kind.max
 
 // Whether a counter's step takes no more bits in its tally than in a patch slot.
-fn suits_tally(step: Int) -> Bool { 0 < step <= Kind.counter.patch_bits() }
+pub fn suits_tally(step: Int) -> Bool { 0 < step <= Kind.counter.patch_bits() }
+
+pub fn Field.room(self) -> Size { @end - @at }
 
 pub fn Field.tally(self) -> Area { Area { at: @at, end: @split, width: 0 } }
 
@@ -33,7 +35,7 @@ pub fn Field.value(self, cells: [u8]) -> u32 {
 fn Field.patched(self, cells: [u8]) -> u32 {
   require @end <= cells.size
 
-  if @patches().latest(cells) is some(data) { decode(data) } else { @base }
+  if @patches().latest(cells) is some(data) { patch_number(data) } else { @base }
 }
 
 pub spec fn Field.has_room_for(self, cells: [u8], value: u32) -> Bool {
@@ -86,7 +88,7 @@ fn Field.update_counter(self, edit chip: Chip, block: Size, value: u32) -> Bool 
 }
 
 // A patch's data is a little-endian number.
-fn decode(data: [u8]) -> u32 {
+pub fn patch_number(data: [u8]) -> u32 {
   require data.size <= 4
 
   var bytes = [u8(0); 4]

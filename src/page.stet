@@ -7,6 +7,7 @@ import ./kind { Kind }
 import ./layout
 import ./name { Name }
 import ./power { PowerCut }
+import ./usage
 
 // `fields` says where each of the header's entries has its room.
 pub type Page {
@@ -17,7 +18,7 @@ pub type Page {
 }
   claim @fields.size == @header.entries.size and @header_size <= @size
   claim every field in @fields { @header_size <= field.at and field.end <= @size }
-  claim every field in @fields { field.end - field.at >= field.kind.min_room }
+  claim every field in @fields { field.room() >= field.kind.min_room }
 
   // No two fields share a byte.
   claim every later in 0..@fields.size {
@@ -39,7 +40,7 @@ pub fn Page.of(take header: Header, size: BlockSize) -> Page fails Malformed {
     invariant fields.size == i and header_size <= at
     invariant every j in 0..i { is_placed(header.entries[j], fields[j]) }
     invariant every field in fields { header_size <= field.at and field.end <= at }
-    invariant every field in fields { field.end - field.at >= field.kind.min_room }
+    invariant every field in fields { field.room() >= field.kind.min_room }
 
     end = at + entry.tally_size + entry.patch_size
     if end > size or not is_possible(entry) { fail Malformed {} }
@@ -60,7 +61,7 @@ fn is_possible(entry: Entry) -> Bool {
 spec fn is_placed(entry: Entry, field: Field) -> Bool {
   field.kind == entry.kind
     and field.base == entry.base
-    and field.end - field.at == entry.tally_size + entry.patch_size
+    and field.room() == entry.tally_size + entry.patch_size
 }
 
 // The size of the smallest page that can hold such a record.
@@ -138,4 +139,55 @@ pub fn Page.update(self, edit chip: Chip, block: Size, index: Size, value: u32) 
   claim if succeeds and @fields[index].has_room_for(before, value) { result }
 
   @fields[index].update(edit chip, block, value)
+}
+
+// The page that replaces this one when the field at `index` has no room for `value`.
+pub fn Page.successor(self, cells: [u8], index: Size, value: u32) -> Page {
+  require cells.size == @size, index < @fields.size
+  claim result.size == @size and result.fields.size == @fields.size
+  claim result.header.record == @header.record
+  claim result.header.generation == @header.generation + 1
+
+  // That field starts at the new value, and every other at the value that it has now.
+  claim every i, field in @fields {
+    result.header.entries[i].name == @header.entries[i].name
+      and result.fields[i].kind == field.kind
+      and result.fields[i].base == if i == index { value } else { field.value(cells) }
+  }
+
+  // A field that used up its room keeps it. It also gains a slot's worth, unless each field with
+  // room left is already within that much of its minimum.
+  claim every i, field in @fields {
+    if i == index or usage.is_full(field, cells) { result.fields[i].room() >= field.room() }
+  }
+
+  claim every i, field in @fields {
+    if (i == index or usage.is_full(field, cells))
+        and result.fields[i].room() < field.room() + field.kind.min_room {
+      every j, other in @fields {
+        j == index
+          or usage.is_full(other, cells)
+          or result.fields[j].room() - other.kind.min_room < field.kind.min_room
+      }
+    }
+  }
+
+  usages =
+    List.filled_by(@fields.size, i => usage.observe(@fields[i], cells, overflowed: i == index))
+  rooms = layout.next_rooms(usages)
+  entries = List.filled_by(@fields.size, i => {
+    field = @fields[i]
+    tally_size = usage.next_tally_size(field, cells, rooms[i])
+    base = if i == index { value } else { field.value(cells) }
+    Entry {
+      name: @header.entries[i].name,
+      kind: field.kind,
+      base,
+      tally_size,
+      patch_size: rooms[i] - tally_size,
+    }
+  })
+
+  next = Header { record: @header.record, generation: @header.generation + 1, entries }
+  Page.of(next, @size) catch _ { panic("a layout fills its page") }
 }

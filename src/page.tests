@@ -43,3 +43,16 @@ test "a header with an impossible entry is refused" {
   expect Page.of(too_large, 256) fails Malformed {}
   expect Page.of(tallied, 256) fails Malformed {}
 }
+
+test "a successor carries every value over, and gives the field that ran out more room" {
+  page = first_face(256)
+  var chip = chip_with(page), color = u32(1)
+  expect page.update(edit chip, 0, 0, 7) and page.update(edit chip, 0, 1, 1)
+  while page.update(edit chip, 0, 2, color) { color += 1 }
+
+  next = page.successor(chip.cells(0), 2, color)
+  expect Page.read(next.image()) == next and next.header.generation == 1
+  expect values(next, chip_with(next)) == [7, 1, color]
+  expect next.fields[2].patches().slots() > page.fields[2].patches().slots()
+  expect next.fields[0].room() < page.fields[0].room()
+}

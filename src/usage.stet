@@ -1,0 +1,68 @@
+// Works out from a page's own bits how a field was used, so that nothing has to be stored for it.
+import ./field { Field, patch_number, suits_tally }
+import ./layout { Usage }
+
+// A field has used up its room if an update didn't fit in it, or if it has nothing left.
+pub fn observe(field: Field, cells: [u8], overflowed: Bool) -> Usage {
+  require field.end <= cells.size, field.room() >= field.kind.min_room
+  claim result.kind == field.kind and result.room == field.room()
+  claim result.is_used_up == (overflowed or is_full(field, cells))
+
+  room = field.room()
+  is_used_up = overflowed or is_full(field, cells)
+  bits = field.tally().used(cells) + field.patches().used(cells) * field.kind.patch_bits()
+  Usage {
+    kind: field.kind,
+    room,
+    used: if is_used_up { room } else { bits.ceil_div(8) },
+    is_used_up,
+  }
+}
+
+pub fn is_full(field: Field, cells: [u8]) -> Bool {
+  require field.end <= cells.size
+
+  field.tally().used(cells) == field.tally().slots()
+    and field.patches().used(cells) == field.patches().slots()
+}
+
+// How many bytes of the field's next room should be tally.
+pub fn next_tally_size(field: Field, cells: [u8], room: Size) -> Size {
+  require field.end <= cells.size, room >= field.kind.min_room
+  claim result <= room
+
+  if field.kind is not :counter { return 0 }
+
+  // When the tally or the slots are full, steps spill into the other. So this goes by where each
+  // step would best have gone, and not by where it went.
+  steps = counter_steps(field, cells)
+  tally_bits = steps.filter(step => suits_tally(step)).sum()
+  patch_bits = steps.count(step => not suits_tally(step)) * field.kind.patch_bits()
+
+  shares = layout.fair_shares(
+    room - field.kind.min_room,
+    before: [field.split - field.at, field.end - field.split],
+    used: [tally_bits, patch_bits],
+    guess: [1, 1],
+  )
+  1 + shares[0]
+}
+
+// The size of each change that a counter has had in this page, with those in its tally first.
+fn counter_steps(field: Field, cells: [u8]) -> List<Int> {
+  require field.end <= cells.size
+
+  var steps = List<Int>(), tallied = 0, patched = field.base
+  for slot in field.tally().marked_slots(cells) {
+    steps.push(slot + 1 - tallied)
+    tallied = slot + 1
+  }
+
+  for slot in field.patches().marked_slots(cells) {
+    next = patch_number(field.patches().data(cells, slot))
+    steps.push(i32.wrap(next -% patched))
+    patched = next
+  }
+
+  steps
+}
