@@ -1,0 +1,138 @@
+// The record store. Each record has one current page, and every other block is a spare.
+//
+// An update goes in place if it can. If not, the whole record is written to a spare as the next
+// generation, which takes over at the moment that its header is whole. The old page is just left
+// behind, and is only erased when a later rewrite needs its block.
+import ./bits { can_become }
+import ./chip { Chip, differ_only_in }
+import ./name { Name }
+import ./page { Declaration, Page }
+import ./power { Power, PowerCut }
+
+// `pages` has each block's current page, or none for a spare.
+pub type Store { pub readonly chip: Chip, pub readonly pages: List<Page?> }
+  claim @pages.size == @chip.blocks.size
+  claim every held in @pages {
+    if held is some(current) { current.size == @chip.block_size }
+  }
+
+// A block holds something that no power cut could have left there.
+pub data Damaged { block: Size }
+
+pub type CreateError =
+  | exists
+  | no_fields
+  | repeated_field(Name)
+  | too_large(needed: Size)
+  | no_block
+
+// Finds each record's current page. Recovering from a power cut takes nothing more, and no writes.
+pub fn Store.mount(take chip: Chip) -> Store fails Damaged {
+  require chip.blocks.size > 0
+  claim if succeeds { result.chip == old chip }
+
+  var pages = List<Page?>(), newest = Map<Text, (Size, Int)>()
+  for block in 0..chip.blocks.size {
+    found = Page.read(chip.cells(block)) catch _ { fail Damaged { block } }
+    pages.push(none)
+    candidate = found else continue
+    if newest.get(candidate.header.record) is some((rival, generation)) {
+      if generation == candidate.header.generation { fail Damaged { block } }
+      if generation > candidate.header.generation { continue }
+      pages[rival] = none
+    }
+
+    newest[candidate.header.record] = (block, candidate.header.generation)
+    pages[block] = candidate
+  }
+
+  if newest.size == pages.size { fail Damaged { block: pages.size - 1 } }
+  Store { chip, pages }
+}
+
+pub fn Store.set_power(edit self, power: Power) { @chip.power = power }
+
+// Returns the block that has the record's current page.
+pub fn Store.find(self, record: Str) -> Size? {
+  claim if result is some(block) { block < @pages.size and @pages[block] is not none }
+
+  try @pages.find_where(held => held is some(current) and current.header.record == record)
+}
+
+pub fn Store.create(edit self, record: Name, declared: [Declaration]) fails CreateError | PowerCut {
+  claim keeps_current_pages(old self, @chip)
+
+  if @find(record) is not none { fail CreateError.exists }
+  if declared.is_empty() { fail CreateError.no_fields }
+  var names = Set<Text>()
+  for field in declared {
+    if names.has(field.name) { fail CreateError.repeated_field(field.name) }
+    names.add(field.name)
+  }
+
+  first = Page.first(record, declared, @chip.block_size)
+    else fail CreateError.too_large(page.size_needed(record, declared))
+
+  // One block always stays a spare, or a record that ran out of room could never change again.
+  if @pages.count(held => held is none) < 2 { fail CreateError.no_block }
+  _ = @install(first)
+}
+
+// Writes a page to a spare, and returns that block.
+fn Store.install(edit self, fresh: Page) -> Size fails PowerCut {
+  require fresh.size == @chip.block_size
+  claim keeps_current_pages(old self, @chip)
+  claim if fails { @pages == old @pages }
+  claim if succeeds {
+    result < @pages.size
+      and (old @pages)[result] is none
+      and @pages == (old @pages).with_item_at(result, fresh)
+      and every field in fresh.fields { field.value(@chip.cells(result)) == field.base }
+  }
+
+  // A block is erased only if no spare can take the page as it is.
+  claim before Chip.erase(chip, _) {
+    every block, held in old @pages {
+      held is not none or not can_become(chip.cells(block), fresh.image())
+    }
+  }
+
+  image = fresh.image()
+  block = @choose_spare(image)
+  if not can_become(@chip.cells(block), image) { @chip.erase(block) }
+  @chip.write(block, 0, image[..fresh.header_size])
+  prove @chip.cells(block) == image
+  @pages[block] = fresh
+  block
+}
+
+// Chooses the least worn of the spares that can take the image without an erase, or else of them
+// all.
+fn Store.choose_spare(self, image: [u8]) -> Size {
+  claim result < @pages.size and @pages[result] is none
+  claim can_become(@chip.cells(result), image) or every block, held in @pages {
+    held is not none or not can_become(@chip.cells(block), image)
+  }
+
+  var spares = List<Size>()
+  for block, held in @pages {
+    invariant every spare in spares { spare < block and @pages[spare] is none }
+    invariant every earlier in 0..block { @pages[earlier] is not none or spares.has(earlier) }
+
+    if held is none { spares.push(block) }
+  }
+
+  spares.sort_by_int(spare => @chip.blocks[spare].erases)
+  spares.first_where(spare => can_become(@chip.cells(spare), image))
+    else spares.first()
+    else panic("a store always has a spare")
+}
+
+// Whether each block that had a current page has the same cells in `chip`, and no more erases.
+spec fn keeps_current_pages(before: Store, chip: Chip) -> Bool {
+  chip.block_size == before.chip.block_size
+    and chip.blocks.size == before.pages.size
+    and every block, held in before.pages {
+      held is none or chip.blocks[block] == before.chip.blocks[block]
+    }
+}
