@@ -136,6 +136,7 @@ pub fn Page.update(self, edit chip: Chip, block: Size, index: Size, value: u32) 
   }
 
   claim differ_only_in(old chip, chip, block, @header_size, @size)
+  claim chip.blocks[block].erases == (old chip).blocks[block].erases
   claim if succeeds and @fields[index].has_room_for(before, value) { result }
 
   @fields[index].update(edit chip, block, value)

@@ -78,6 +78,60 @@ pub fn Store.create(edit self, record: Name, declared: [Declaration]) fails Crea
   _ = @install(first)
 }
 
+pub fn Store.page(self, block: Size) -> read Page {
+  require block < @pages.size and @pages[block] is not none
+  claim @pages[block] == result
+
+  @pages[block] else never
+}
+
+// The value of the field at `index` in the record that's in `block`.
+pub fn Store.value(self, block: Size, index: Size) -> u32 {
+  @page(block).fields[index].value(@chip.cells(block))
+}
+
+// Sets that field, and returns the block that the record is in afterward.
+pub fn Store.set(edit self, block: Size, index: Size, value: u32) -> Size fails PowerCut {
+  require block < @pages.size and @pages[block] is not none
+  spec was = (old self).page(block)
+  spec now_at = if succeeds { result } else { block }
+
+  // If it finishes, that field has the new value. Wherever the power fails, it has the old one. The
+  // record's other fields keep theirs.
+  claim now_at < @pages.size
+    and @pages[now_at] is some(now)
+    and now.fields.size == was.fields.size
+    and every i in 0..was.fields.size {
+      now.fields[i].value(@chip.cells(now_at))
+        == if i == index and succeeds {
+          value
+        } else {
+          was.fields[i].value((old @chip).cells(block))
+        }
+    }
+
+  // No other record is touched, and no block is erased while it has a current page.
+  claim every other, held in old @pages {
+    held is none
+      or other == block
+      or (@pages[other] == held and @chip.blocks[other] == (old @chip).blocks[other])
+  }
+
+  claim @chip.blocks[block].erases == (old @chip).blocks[block].erases
+
+  // An update that fits in its field's room is made there.
+  claim if was.fields[index].has_room_for((old @chip).cells(block), value) {
+    now_at == block and Chip.erase never called
+  }
+
+  current = @pages[block] else never
+  if current.update(edit @chip, block, index, value) { return block }
+
+  moved_to = @install(current.successor(@chip.cells(block), index, value))
+  @pages[block] = none
+  moved_to
+}
+
 // Writes a page to a spare, and returns that block.
 fn Store.install(edit self, fresh: Page) -> Size fails PowerCut {
   require fresh.size == @chip.block_size

@@ -1,3 +1,4 @@
+import random
 import ./chip { Block }
 
 const face = [
@@ -63,4 +64,125 @@ test "a chip that no power cut could have left is refused" {
   expect Store.mount(Chip.new(128, [a, zeroed, blank])) fails Damaged { block: 1 }
   expect Store.mount(Chip.new(128, [a, blank, a])) fails Damaged { block: 2 }
   expect Store.mount(Chip.new(128, [a, b])) fails Damaged { block: 1 }
+}
+
+fn Store.block_of(self, record: Str) -> Size { @find(record) else panic("{record} is lost") }
+
+fn Store.values(self, record: Str) -> List<u32> {
+  block = @block_of(record)
+  List.filled_by(@page(block).fields.size, index => @value(block, index))
+}
+
+// Returns false if the power failed first.
+fn Store.try_set(edit self, record: Str, index: Size, value: u32) -> Bool {
+  _ = @set(@block_of(record), index, value) catch PowerCut(_) { return false }
+  true
+}
+
+fn store_with(records: [Name], blocks: Size, block_size: Size) -> Store {
+  var store = Store.mount(Chip.blank(blocks, block_size))
+  for record in records { store.create(record, face) }
+  store
+}
+
+test "blank spares are used before any erase, and then the wear is even" {
+  var store = store_with(["a"], blocks: 4, block_size: 80)
+  for color in 1..=500 {
+    expect store.try_set("a", 2, u32(color))
+    rewrites = store.page(store.block_of("a")).header.generation
+    expect store.erases().sum() == max(rewrites - 3, 0)
+  }
+
+  expect store.erases().sum() > 100
+  expect store.erases().all(erases => erases <= store.erases().sum().ceil_div(4))
+}
+
+// Tries a cut after each bit that the update flips. After each, it checks what's found on
+// restarting, and that the update can then be finished.
+fn check_every_cut(store: Store, index: Size, value: u32, seed: Int) {
+  var wanted = store.values("a")
+  wanted[index] = value
+  for flips in 0..10_000 {
+    var trial = copy store
+    trial.set_power(Power.cut_after(flips, seed + flips))
+    is_saved = trial.try_set("a", index, value)
+    trial = trial.restarted()
+    expect trial.values("a") == if is_saved { wanted } else { store.values("a") }
+    expect trial.values("b") == store.values("b")
+    if is_saved { return }
+
+    expect trial.try_set("a", index, value)
+    expect trial.restarted().values("a") == wanted
+  }
+
+  panic("the update never finished")
+}
+
+test "a cut at any bit of an edit, an erase or a rewrite leaves the old value" {
+  var store = store_with(["a", "b"], blocks: 3, block_size: 80)
+  expect store.try_set("b", 0, 77)
+  updates: List<(Size, u32)> = [(0, 3), (1, 1), (2, 0xff8800), (0, 900), (2, 0x112233), (0, 0)]
+  for (index, value) in List.filled(5, updates).flat_map(round => round) {
+    check_every_cut(store, index, value, seed: value)
+    expect store.try_set("a", index, value)
+  }
+
+  expect store.erases().sum() >= 3
+}
+
+type Change = step(u8) | jump(u32) | flip | paint(u32)
+data Update { is_second: Bool, change: Change, cut_after: u16? }
+
+fn changed(values: [u32], change: Change) -> (Size, u32) {
+  match change {
+    :step(steps) => (0, values[0] +% u32(steps))
+    :jump(count) => (0, count)
+    :flip => (1, 1 - values[1])
+    :paint(color) => (2, color & 0xff_ffff)
+  }
+}
+
+// Each cut meets what the earlier ones left behind. The erases are counted from outside: a block
+// has been erased if any of its zeros has become a one.
+fn check_against_model(updates: [Update], blocks: Size, block_size: Size, seed: Int) -> Store {
+  var store = store_with(["a", "b"], blocks, block_size)
+  var model: List<List<u32>> = [[0, 0, 0], [0, 0, 0]]
+  for update in updates {
+    (record, number) = if update.is_second { ("b", 1) } else { ("a", 0) }
+    (index, value) = changed(model[number], update.change)
+    before = copy store.chip.blocks
+
+    if update.cut_after is some(flips) { store.set_power(Power.cut_after(flips % 900, seed)) }
+    if store.try_set(record, index, value) { model[number][index] = value }
+    store = store.restarted()
+    expect [store.values("a"), store.values("b")] == model
+
+    for i, block in store.chip.blocks {
+      new_erases = block.erases - before[i].erases
+      has_risen = any at in 0..block_size { block.cells[at] & ~before[i].cells[at] != 0 }
+      expect new_erases == if has_risen { 1 } else { 0 }
+    }
+  }
+
+  store
+}
+
+test "the store agrees with a plain list of values" (updates: List<Update>, extra: u8, seed: Int) {
+  _ = check_against_model(updates, blocks: 3 + extra % 3, block_size: 74 + extra / 3, seed)
+}
+
+test "it still agrees after thousands of updates and cuts" {
+  var rng = random.new(2027), updates = List<Update>()
+  for _ in 0..4000 {
+    number = u32.wrap(rng.next())
+    changes: List<Change> = [:step(u8(number % 50)), :jump(number), :flip, :paint(number)]
+    flips = rng.below(if rng.chance(0.5) { 30 } else { 900 })
+    updates.push(Update {
+      is_second: rng.chance(0.3),
+      change: changes[rng.below(4)],
+      cut_after: if rng.chance(0.5) { u16(flips) } else { none },
+    })
+  }
+
+  expect check_against_model(updates, blocks: 4, block_size: 100, seed: 1).erases().sum() > 300
 }
