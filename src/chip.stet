@@ -9,10 +9,16 @@ pub data Block { cells: List<u8>, erases: Int = 0 }
 
 pub fn Block.blank(size: BlockSize) -> Block { Block { cells: List.filled(size, erased_byte) } }
 
+// Something that has happened to the chip, and that its image file has to follow.
+pub type Change =
+  | cells(block: Size, at: Size, bytes: List<u8>)
+  | erase_began(block: Size, erases: Int)
+
 pub type Chip {
   pub readonly block_size: BlockSize,
   pub readonly blocks: List<Block>,
   pub power: Power = :steady,
+  changes: List<Change> = [],
 }
   claim every block in @blocks { block.cells.size == @block_size }
 
@@ -31,6 +37,9 @@ pub fn Chip.cells(self, block: Size) -> [u8] {
 
   @blocks[block].cells
 }
+
+// Returns what has happened since the last call, in order.
+pub fn Chip.take_changes(edit self) -> List<Change> { replace(edit @changes, []) }
 
 // Whether the chips' cells differ only in bytes `from..to` of one block.
 pub spec fn differ_only_in(before: Chip, after: Chip, block: Int, from: Int, to: Int) -> Bool {
@@ -64,6 +73,7 @@ pub fn Chip.write(edit self, block: Size, at: Size, bytes: [u8]) fails PowerCut 
   if not can_become(cells, bytes) { panic("a write can't turn a zero into a one") }
   reached = @power.drive(cells, bytes)
   cells.copy_from(reached)
+  @changes.push(:cells(block, at, reached))
   if reached != bytes { fail PowerCut {} }
 }
 
@@ -80,8 +90,10 @@ pub fn Chip.erase(edit self, block: Size) fails PowerCut {
 
   if @power.is_off() { fail PowerCut {} }
   @blocks[block].erases += 1
+  @changes.push(:erase_began(block, @blocks[block].erases))
 
   blank = List.filled(@block_size, erased_byte)
   @blocks[block].cells = @power.drive(@blocks[block].cells, blank)
+  @changes.push(:cells(block, 0, @blocks[block].cells))
   if @blocks[block].cells != blank { fail PowerCut {} }
 }

@@ -1,0 +1,114 @@
+// Keeps a simulated chip in a file, which is edited in place just as the chip is:
+//
+//     8 bytes             "flashrec"
+//     4 bytes each        the block size and the number of blocks
+//     8 bytes per block   its erase count, as a Gray code
+//     the rest            the blocks
+//
+// Numbers are little-endian. Each change is synced before the next is made, so a crash of this
+// machine leaves the file as some simulated power cut would have.
+import io
+import ./bits
+import ./chip { Block, BlockSize, Change, Chip }
+
+// A store needs a block and a spare. With the largest blocks, the upper limit is a chip of 2
+// gigabits.
+pub type BlockCount = Int where 2 <= it <= 4096
+
+pub data NotAnImage {}
+
+const magic = "flashrec"
+const counts_at = 16
+
+// An open image, which other runs have to wait for.
+pub type Image { path: Path, file: io.File, block_size: BlockSize, block_count: BlockCount }
+
+// Makes the image of a new, blank chip. It fails if the file exists.
+pub fn create(path: Path, block_count: BlockCount, block_size: BlockSize) {
+  var contents = copy magic.bytes
+  contents.put_le32(u32(block_size))
+  contents.put_le32(u32(block_count))
+  contents.grow_by(8 * block_count, 0)
+  contents.grow_by(block_count * block_size, bits.erased_byte)
+  io.save_new(path, contents)
+}
+
+pub fn load(path: Path) -> Chip {
+  file = io.open(path)
+  file.lock(shared: true)
+  Image.of(path, file).read_chip()
+}
+
+pub fn open_to_edit(path: Path) -> Image {
+  file = io.open_to_write(path, create: false)
+  file.lock()
+
+  // A run that was killed may have left a write unsynced. Nothing may be built on it until it's
+  // safe.
+  file.sync()
+  Image.of(path, file)
+}
+
+fn Image.of(path: Path, take file: io.File) -> Image {
+  head = file.read_exact(0, counts_at) else fail NotAnImage {}
+  if not head.starts_with(magic) { fail NotAnImage {} }
+  block_size = BlockSize.of(head.load_le32(8)) else fail NotAnImage {}
+  block_count = BlockCount.of(head.load_le32(12)) else fail NotAnImage {}
+  if file.size() != counts_at + block_count * (8 + block_size) { fail NotAnImage {} }
+  Image { path, file, block_size, block_count }
+}
+
+pub fn Image.read_chip(self) -> Chip {
+  counts = @read(counts_at, 8 * @block_count)
+  var blocks = List<Block>()
+  for block in 0..@block_count {
+    erases = Size.of(from_gray(counts.load_le64(8 * block))) else fail NotAnImage {}
+    blocks.push(Block { cells: @read(@block_at(block), @block_size), erases })
+  }
+
+  Chip.new(@block_size, blocks)
+}
+
+pub fn Image.save(self, changes: [Change]) {
+  for change in changes {
+    match change {
+      :cells(block, at, bytes) => @overwrite(@block_at(block) + at, bytes)
+      :erase_began(block, erases) =>
+        @overwrite(counts_at + 8 * block, to_gray(u64(erases)).le_bytes())
+    }
+  }
+}
+
+fn Image.overwrite(self, at: Size, bytes: [u8]) {
+  before = @read(at, bytes.size)
+  {
+    @file.write_at(at, bytes)
+    @file.sync()
+  } catch failure {
+    // After a failed sync the bytes still read back, though they may never reach the disk. They're
+    // taken back, so that the next run doesn't mistake them for saved. The failed handle can't
+    // write.
+    io.open_to_write(@path, create: false).write_at(at, before)
+    fail failure
+  }
+}
+
+fn Image.read(self, at: Size, size: Size) -> List<u8> {
+  @file.read_exact(at, size) else fail NotAnImage {}
+}
+
+fn Image.block_at(self, block: Size) -> Size { counts_at + 8 * @block_count + block * @block_size }
+
+// Counting up in a Gray code changes one bit, so a torn write leaves the old count or the new one.
+fn to_gray(count: u64) -> u64 {
+  claim from_gray(result) == count by bits
+  claim (result ^ (count +% 1) ^ ((count +% 1) >> 1)).count_ones() == 1 by bits
+
+  count ^ (count >> 1)
+}
+
+fn from_gray(code: u64) -> u64 {
+  var count = code
+  for step in 0..6 { count ^= count >> (1 << step) }
+  count
+}

@@ -1,0 +1,48 @@
+import system { FakeDisk }
+import ./power { Power, PowerCut }
+
+with Fs, Disk, FileInfo, FileControl = FakeDisk.new()
+
+test "the file follows the chip, even through a power cut" {
+  create("chip", 2, 64)
+  {
+    opened = open_to_edit("chip")
+    var flash = opened.read_chip()
+    for _ in 0..3 { flash.erase(1) }
+    flash.write(1, 62, [0x12, 0x34])
+    flash.write(0, 0, [0, 0])
+    flash.power = Power.cut_after(5, seed: 0)
+    expect flash.erase(0) fails PowerCut {}
+
+    opened.save(flash.take_changes())
+    expect opened.read_chip().blocks == flash.blocks
+  }
+
+  // Images that are already saved depend on these bytes.
+  saved = io.read("chip")
+  expect saved[..16] == concat(["flashrec", [64, 0, 0, 0, 2, 0, 0, 0]])
+  expect (saved.load_le64(16), saved.load_le64(24)) == (0b01, 0b10)
+  expect saved.size == 160 and saved[158..] == [0x12, 0x34]
+  expect load("chip").blocks.map(block => block.erases) == [1, 3]
+}
+
+test "a write whose sync failed doesn't read back" {
+  create("chip", 2, 64)
+  opened = open_to_edit("chip")
+  Disk.failing_syncs = 1
+  expect opened.save([:cells(0, 0, [0])]) fails io.Error { .. }
+  expect opened.read_chip().blocks == Chip.blank(2, 64).blocks
+}
+
+test "a file of the wrong size or shape is refused" {
+  create("chip", 2, 64)
+  saved = io.read("chip")
+  io.save("short", saved[..each(0, 15, 159)])
+  expect load("short") fails NotAnImage {}
+
+  // These are in the magic word, the block size, the number of blocks and an erase count.
+  var odd = copy saved
+  odd[each(0, 11, 12, 23)] = 0x7f
+  io.save("odd", odd)
+  expect load("odd") fails NotAnImage {}
+}
