@@ -4,7 +4,7 @@
 // generation, which takes over at the moment that its header is whole. The old page is just left
 // behind, and is only erased when a later rewrite needs its block.
 import ./bits { can_become }
-import ./chip { Chip, differ_only_in }
+import ./chip { Change, Chip }
 import ./name { Name }
 import ./page { Declaration, Page }
 import ./power { Power, PowerCut }
@@ -51,6 +51,8 @@ pub fn Store.mount(take chip: Chip) -> Store fails Damaged {
 }
 
 pub fn Store.set_power(edit self, power: Power) { @chip.power = power }
+
+pub fn Store.take_changes(edit self) -> List<Change> { @chip.take_changes() }
 
 // Returns the block that has the record's current page.
 pub fn Store.find(self, record: Str) -> Size? {

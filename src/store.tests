@@ -130,10 +130,10 @@ test "a cut at any bit of an edit, an erase or a rewrite leaves the old value" {
   expect store.erases().sum() >= 3
 }
 
-type Change = step(u8) | jump(u32) | flip | paint(u32)
-data Update { is_second: Bool, change: Change, cut_after: u16? }
+type Edit = step(u8) | jump(u32) | flip | paint(u32)
+data Update { is_second: Bool, change: Edit, cut_after: u16? }
 
-fn changed(values: [u32], change: Change) -> (Size, u32) {
+fn changed(values: [u32], change: Edit) -> (Size, u32) {
   match change {
     :step(steps) => (0, values[0] +% u32(steps))
     :jump(count) => (0, count)
@@ -175,7 +175,7 @@ test "it still agrees after thousands of updates and cuts" {
   var rng = random.new(2027), updates = List<Update>()
   for _ in 0..4000 {
     number = u32.wrap(rng.next())
-    changes: List<Change> = [:step(u8(number % 50)), :jump(number), :flip, :paint(number)]
+    changes: List<Edit> = [:step(u8(number % 50)), :jump(number), :flip, :paint(number)]
     flips = rng.below(if rng.chance(0.5) { 30 } else { 900 })
     updates.push(Update {
       is_second: rng.chance(0.3),

@@ -1,0 +1,79 @@
+// These tests run the real main on a simulated machine.
+import server/scenarios { CommandResult, read_file_bytes, run_command, write_file }
+
+// Runs a command that has to succeed, and returns what it prints.
+fn ok(arguments: Str, input: Str = "") -> Text {
+  outcome = run_command(arguments, input)
+  expect (outcome.exit_code, outcome.stderr) == (0, "")
+  outcome.stdout
+}
+
+fn failure(exit_code: Int, message: Str) -> CommandResult {
+  CommandResult { exit_code, stderr: "flashrec: {message}\n" }
+}
+
+// The image "w" has one record and one spare. A page has room for just one color patch.
+fn with_watch(scene: fn()) {
+  scenarios.run(main, autostart: false, () => {
+    _ = ok("format w --blocks 2 --block-size 77")
+    _ = ok("create w face steps:counter dark:flag accent:color")
+    scene()
+  })
+}
+
+test "values are kept from one run to the next" with scenarios {
+  with_watch(() => {
+    expect ok("get w face steps") + ok("get w face dark") + ok("get w face accent")
+      == "0\noff\n#000000\n"
+    for command in ["add w face steps", "add w face steps 500", "set w face dark on"] {
+      expect ok(command) == ""
+    }
+
+    for color in ["ff8800", "00ff00", "0000FF"] { _ = ok("set w face accent {color}") }
+    expect ok("get w face steps") + ok("get w face dark") + ok("get w face accent")
+      == "501\non\n#0000ff\n"
+  })
+}
+
+const refusals: List<(Text, Text)> = [
+  ("get w clock steps", "there's no record named clock"),
+  ("set w face size 1", "face has no field named size"),
+  ("set w face dark 1", "dark is a flag, so it takes on or off"),
+  ("set w face accent red", "accent is a color, so it takes six hex digits, as in ff8800"),
+  ("set w face steps -1", "steps is a counter, so it takes a number from 0 to 4294967295"),
+  ("add w face dark", "dark is a flag, and only a counter can be added to"),
+  ("add w face steps -1", "the amount to add has to be a number from 0 to 4294967295"),
+  ("add w face steps 4294967295", "steps can't go above 4294967295"),
+  ("create w face a:flag", "there's already a record named face"),
+  ("create w clock", "a record needs at least one field"),
+  ("create w clock a:flag a:color", "two fields are named a"),
+  ("create w clock a:text", "a:text should be NAME:counter, NAME:flag or NAME:color"),
+  ("create w clock a:color b:color c:color d:color", "clock needs 82 bytes, and a block has 77"),
+  ("create w clock a:flag", "the flash is full: its last free block has to stay a spare"),
+]
+
+test "a request that's refused changes nothing" with scenarios {
+  with_watch(() => {
+    _ = ok("add w face steps")
+    before = read_file_bytes("w")
+    for (command, message) in refusals { expect run_command(command) == failure(1, message) }
+    expect read_file_bytes("w") == before
+  })
+}
+
+test "a file that can't be used is reported" with scenarios {
+  with_watch(() => {
+    expect run_command("format w") == failure(2, `"w": it already exists`)
+    expect run_command("add x face steps") == failure(2, `"x": no such file or folder`)
+    expect run_command("format x --blocks 1").exit_code == 2 and read_file_bytes("x") is none
+
+    write_file("x", "not an image, though it's long enough")
+    expect run_command("add x face steps") == failure(2, "that file isn't a flash image")
+
+    var damaged = read_file_bytes("w") else panic("it exists")
+    damaged[32] = 0
+    write_file("x", damaged)
+    expect run_command("get x face steps")
+      == failure(2, "block 0 is damaged, and not by a power cut")
+  })
+}
