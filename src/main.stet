@@ -9,17 +9,25 @@ import ./commands { Refused }
 import ./image { BlockCount, NotAnImage }
 import ./name { Name }
 import ./power { PowerCut }
+import ./report
 import ./store { Damaged, Store }
 
 // Keeps records on a simulated flash chip, and erases only when it must.
 type Command =
-  | format(image: cli.File, Geometry)  // make the image of a blank chip
+  // make the image of a blank chip
+  | format(image: cli.File, Geometry)
   // add a record, with each field as NAME:counter, NAME:flag or NAME:color
   | create(image: cli.File, record: Name, fields: List<Text>)
-  | get(image: cli.File, record: Text, field: Text)               // print a field's value
-  | set(image: cli.File, record: Text, field: Text, value: Text)  // change a field
+  // print a field's value
+  | get(image: cli.File, record: Text, field: Text)
+  // change a field
+  | set(image: cli.File, record: Text, field: Text, value: Text)
   // add to a counter, by default 1
   | add(image: cli.File, record: Text, field: Text, amount: Text?)
+  // print every value, and each block's erase count
+  | show(image: cli.File)
+  // print each field's room, and how much of it is used
+  | layout(image: cli.File)
 
 data Geometry {
   blocks: BlockCount = 8,        // how many erase blocks the chip has
@@ -33,13 +41,16 @@ fn run(command: Command) {
     :format(file, geometry) => image.create(file.path(), geometry.blocks, geometry.block_size)
     :create(file, record, fields) =>
       edit_store(file.path(), (edit flash) => commands.create(edit flash, record, fields))
-    :get(file, record, field) => Console.print(commands.get(read_store(file.path()), record, field))
+    :get(file, record, field) =>
+      io.write_stdout(commands.get(read_store(file.path()), record, field) + "\n")
     :set(file, record, field, value) =>
       edit_store(file.path(), (edit flash) => commands.set(edit flash, record, field, value))
     :add(file, record, field, amount) => edit_store(
       file.path(),
       (edit flash) => commands.add(edit flash, record, field, amount else "1"),
     )
+    :show(file) => io.write_stdout(report.values_and_erases(read_store(file.path())))
+    :layout(file) => io.write_stdout(report.layouts(read_store(file.path())))
   }
 }
 
@@ -53,7 +64,7 @@ fn edit_store(path: Path, change: fn(edit Store) fails Refused | PowerCut) {
   opened.save(flash.take_changes())
 }
 
-fn report(exit_code: u8, message: Str) -> u8 {
+fn report_error(exit_code: u8, message: Str) -> u8 {
   io.report(exit_code, "flashrec: {system.unquoted_line(message)}")
 }
 
@@ -61,11 +72,12 @@ fn main() -> u8 {
   command = cli.read<Command>("flashrec") catch e { return cli.report(e) }
   run(command) catch failure {
     return match failure {
-      Refused(refused) => report(1, refused.message)
-      io.Error(reason) => report(2, "{reason}")
-      NotAnImage(_) => report(2, "that file isn't a flash image")
-      Damaged(damaged) => report(2, "block {damaged.block} is damaged, and not by a power cut")
-      PowerCut(_) => report(3, "the power was cut")
+      Refused(refused) => report_error(1, refused.message)
+      io.Error(reason) => report_error(2, "{reason}")
+      NotAnImage(_) => report_error(2, "that file isn't a flash image")
+      Damaged(damaged) =>
+        report_error(2, "block {damaged.block} is damaged, and not by a power cut")
+      PowerCut(_) => report_error(3, "the power was cut")
     }
   }
 

@@ -77,3 +77,41 @@ test "a file that can't be used is reported" with scenarios {
       == failure(2, "block 0 is damaged, and not by a power cut")
   })
 }
+
+test "show prints the values and the erase counts" with scenarios {
+  with_watch(() => {
+    for color in 1..=6 { _ = ok("set w face accent 00000{color}") }
+    expect ok("show w") == "face steps 0\nface dark off\nface accent #000006\nerases: 2 (1 1)\n"
+
+    _ = ok("format x --blocks 3")
+    expect ok("show x") == "erases: 0 (0 0 0)\n"
+    for record in ["b", "a"] { _ = ok("create x {record} seen:flag") }
+    expect ok("show x") == "a seen off\nb seen off\nerases: 0 (0 0 0)\n"
+  })
+}
+
+test "layout shows room moving to the field that used up its own" with scenarios {
+  with_watch(() => {
+    _ = ok("format x --block-size 100")
+    _ = ok("create x face steps:counter accent:color")
+    for color in 1..=5 { _ = ok("set x face accent 00000{color}") }
+    _ = ok("add x face steps 3")
+    expect ok("layout x") == """
+      face: block 0, rewritten 0 times
+        steps (counter): 27 B, 3/88 tally bits, 0/3 slots
+        accent (color): 21 B, 5/6 slots
+
+      """
+
+    _ = ok("set x face accent 000006")
+    expect ok("layout x").ends_with("accent (color): 21 B, 6/6 slots, used up\n")
+
+    _ = ok("set x face accent 000007")
+    expect ok("layout x") == """
+      face: block 1, rewritten 1 time
+        steps (counter): 13 B, 0/40 tally bits, 0/1 slots
+        accent (color): 35 B, 0/11 slots
+
+      """
+  })
+}
