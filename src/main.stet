@@ -8,7 +8,7 @@ import ./chip { BlockSize }
 import ./commands { Refused }
 import ./image { BlockCount, NotAnImage }
 import ./name { Name }
-import ./power { PowerCut }
+import ./power { Power, PowerCut }
 import ./report
 import ./store { Damaged, Store }
 
@@ -17,13 +17,13 @@ type Command =
   // make the image of a blank chip
   | format(image: cli.File, Geometry)
   // add a record, with each field as NAME:counter, NAME:flag or NAME:color
-  | create(image: cli.File, record: Name, fields: List<Text>)
+  | create(image: cli.File, record: Name, fields: List<Text>, Supply)
   // print a field's value
   | get(image: cli.File, record: Text, field: Text)
   // change a field
-  | set(image: cli.File, record: Text, field: Text, value: Text)
+  | set(image: cli.File, record: Text, field: Text, value: Text, Supply)
   // add to a counter, by default 1
-  | add(image: cli.File, record: Text, field: Text, amount: Text?)
+  | add(image: cli.File, record: Text, field: Text, amount: Text?, Supply)
   // print every value, and each block's erase count
   | show(image: cli.File)
   // print each field's room, and how much of it is used
@@ -34,21 +34,29 @@ data Geometry {
   block_size: BlockSize = 4096,  // the bytes in each
 }
 
+data Supply {
+  cut_after: Size?,  // cut the power once this many bits have flipped
+  seed: Int = 0,     // picks which bits of the interrupted write or erase those are
+}
+
 Command is cli.Cli
 
 fn run(command: Command) {
   match command {
     :format(file, geometry) => image.create(file.path(), geometry.blocks, geometry.block_size)
-    :create(file, record, fields) =>
-      edit_store(file.path(), (edit flash) => commands.create(edit flash, record, fields))
-    :get(file, record, field) =>
-      io.write_stdout(commands.get(read_store(file.path()), record, field) + "\n")
-    :set(file, record, field, value) =>
-      edit_store(file.path(), (edit flash) => commands.set(edit flash, record, field, value))
-    :add(file, record, field, amount) => edit_store(
-      file.path(),
-      (edit flash) => commands.add(edit flash, record, field, amount else "1"),
-    )
+    :create(file, record, fields, supply) => edit_store(file.path(), supply, (edit flash) => {
+      commands.create(edit flash, record, fields)
+    })
+    :get(file, record, field) => {
+      value = commands.get(read_store(file.path()), record, field)
+      io.write_stdout("{value}\n")
+    }
+    :set(file, record, field, value, supply) => edit_store(file.path(), supply, (edit flash) => {
+      commands.set(edit flash, record, field, value)
+    })
+    :add(file, record, field, amount, supply) => edit_store(file.path(), supply, (edit flash) => {
+      commands.add(edit flash, record, field, amount else "1")
+    })
     :show(file) => io.write_stdout(report.values_and_erases(read_store(file.path())))
     :layout(file) => io.write_stdout(report.layouts(read_store(file.path())))
   }
@@ -57,10 +65,17 @@ fn run(command: Command) {
 fn read_store(path: Path) -> Store { Store.mount(image.load(path)) }
 
 // Every command that edits an image goes through here.
-fn edit_store(path: Path, change: fn(edit Store) fails Refused | PowerCut) {
+fn edit_store(path: Path, supply: Supply, change: fn(edit Store) fails Refused | PowerCut) {
   opened = image.open_to_edit(path)
   var flash = Store.mount(opened.read_chip())
-  change(edit flash)
+  if supply.cut_after is some(flips) { flash.set_power(Power.cut_after(flips, supply.seed)) }
+
+  change(edit flash) catch PowerCut(cut) {
+    // The image keeps the half-finished work, as a chip would.
+    opened.save(flash.take_changes())
+    fail cut
+  }
+
   opened.save(flash.take_changes())
 }
 

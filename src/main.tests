@@ -115,3 +115,33 @@ test "layout shows room moving to the field that used up its own" with scenarios
       """
   })
 }
+
+const power_cut = CommandResult { exit_code: 3, stderr: "flashrec: the power was cut\n" }
+
+test "a cut edit leaves its bits in the image, and the old value" with scenarios {
+  with_watch(() => {
+    before = read_file_bytes("w")
+    expect run_command("add w face steps --cut-after 0") == power_cut
+    expect read_file_bytes("w") == before
+
+    // This color has 14 zeros, and its mark is one more.
+    expect run_command("set w face accent ff8800 --cut-after 14 --seed 5") == power_cut
+    expect read_file_bytes("w") != before and ok("get w face accent") == "#000000\n"
+
+    _ = ok("set w face accent ff8800 --cut-after 1")
+    expect ok("get w face accent") == "#ff8800\n"
+  })
+}
+
+test "each interrupted erase is counted" with scenarios {
+  with_watch(() => {
+    for color in 1..=3 { _ = ok("set w face accent 00000{color}") }
+    for flips in [0, 10, 10, 10] {
+      expect run_command("set w face accent 000004 --cut-after {flips}") == power_cut
+    }
+
+    expect ok("show w").ends_with("accent #000003\nerases: 3 (3 0)\n")
+    _ = ok("set w face accent 000004")
+    expect ok("show w").ends_with("accent #000004\nerases: 4 (4 0)\n")
+  })
+}
