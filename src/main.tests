@@ -1,5 +1,7 @@
 // These tests run the real main on a simulated machine.
-import server/scenarios { CommandResult, read_file_bytes, run_command, write_file }
+import server/scenarios {
+  CommandResult, check_all_or_nothing, check_concurrent, read_file_bytes, run_command, write_file,
+}
 
 // Runs a command that has to succeed, and returns what it prints.
 fn ok(arguments: Str, input: Str = "") -> Text {
@@ -143,5 +145,56 @@ test "each interrupted erase is counted" with scenarios {
     expect ok("show w").ends_with("accent #000003\nerases: 3 (3 0)\n")
     _ = ok("set w face accent 000004")
     expect ok("show w").ends_with("accent #000004\nerases: 4 (4 0)\n")
+  })
+}
+
+// The machine that runs the simulation can fail too.
+
+const read_all: List<Text> = ["get w face steps", "get w face dark", "get w face accent"]
+
+// With one color patch in a page, each number of earlier colors makes the next a different update.
+table Stage    | colors_before: Int {
+  in_place     | 0
+  blank_spare  | 1
+  erased_spare | 3
+}
+
+fn set_up(stage: Stage) {
+  _ = ok("add w face steps 5")
+  for color in 0..stage.colors_before { _ = ok("set w face accent 00001{color}") }
+}
+
+test "whatever fails, a color is the old one or the new one" with scenarios {
+  stage = each(Stage.all)
+  with_watch(() => {
+    set_up(stage)
+    check_all_or_nothing("set w face accent ff8800", reads: read_all)
+  })
+}
+
+test "whatever fails, a counter is the old one or the new one" with scenarios {
+  amount = each(3, 5000)
+  with_watch(() => check_all_or_nothing("add w face steps {amount}", reads: read_all))
+}
+
+test "whatever fails, an image or a record is made whole or not at all" with scenarios {
+  command = each("format y --blocks 2 --block-size 64", "create x face dark:flag")
+  with_watch(() => {
+    _ = ok("format x --blocks 2 --block-size 64")
+    check_all_or_nothing(command, reads: ["show x", "show y"])
+  })
+}
+
+table Concurrent | arguments: Str {
+  add            | "add w face steps 2"
+  rewrite        | "set w face accent ff8800"
+  show           | "show w"
+}
+
+test "two commands at once act as if one ran after the other" with scenarios {
+  (first, second) = (each(Concurrent.all), each(Concurrent.all))
+  with_watch(() => {
+    set_up(:erased_spare)
+    check_concurrent(first.arguments, second.arguments, reads: ["show w"])
   })
 }
