@@ -2,6 +2,7 @@
 //
 //     8 bytes             "flashrec"
 //     4 bytes each        the block size and the number of blocks
+//     1 byte              1 while changes are being saved, and otherwise 0
 //     8 bytes per block   its erase count, as a Gray code
 //     the rest            the blocks
 //
@@ -18,17 +19,18 @@ pub type BlockCount = Int where 2 <= it <= 4096
 pub data NotAnImage {}
 
 const magic = "flashrec"
-const counts_at = 16
+const saving_at = 16
+const counts_at = 17
 
 // An open image, which other runs have to wait for.
-pub type Image { path: Path, file: io.File, block_size: BlockSize, block_count: BlockCount }
+pub type Image { file: io.File, block_size: BlockSize, block_count: BlockCount }
 
 // Makes the image of a new, blank chip. It fails if the file exists.
 pub fn create(path: Path, block_count: BlockCount, block_size: BlockSize) {
   var contents = copy magic.bytes
   contents.put_le32(u32(block_size))
   contents.put_le32(u32(block_count))
-  contents.grow_by(8 * block_count, 0)
+  contents.grow_by(1 + 8 * block_count, 0)
   contents.grow_by(block_count * block_size, bits.erased_byte)
   io.save_new(path, contents)
 }
@@ -36,26 +38,31 @@ pub fn create(path: Path, block_count: BlockCount, block_size: BlockSize) {
 pub fn load(path: Path) -> Chip {
   file = io.open(path)
   file.lock(shared: true)
-  Image.of(path, file).read_chip()
+  Image.of(file).read_chip()
 }
 
 pub fn open_to_edit(path: Path) -> Image {
   file = io.open_to_write(path, create: false)
   file.lock()
-
-  // A run that was killed may have left a write unsynced. Nothing may be built on it until it's
-  // safe.
-  file.sync()
-  Image.of(path, file)
+  opened = Image.of(file)
+  if opened.read(saving_at, 1) != [0] { opened.make_durable() }
+  opened
 }
 
-fn Image.of(path: Path, take file: io.File) -> Image {
+// The last run stopped partway through saving. If that was at a failed sync, its bytes still read
+// back, but no later sync would save them. So they're all written again before any is relied on.
+fn Image.make_durable(self) {
+  @file.write_at(0, @file.read_all())
+  @file.sync()
+}
+
+fn Image.of(take file: io.File) -> Image {
   head = file.read_exact(0, counts_at) else fail NotAnImage {}
   if not head.starts_with(magic) { fail NotAnImage {} }
   block_size = BlockSize.of(head.load_le32(8)) else fail NotAnImage {}
   block_count = BlockCount.of(head.load_le32(12)) else fail NotAnImage {}
   if file.size() != counts_at + block_count * (8 + block_size) { fail NotAnImage {} }
-  Image { path, file, block_size, block_count }
+  Image { file, block_size, block_count }
 }
 
 pub fn Image.read_chip(self) -> Chip {
@@ -70,6 +77,7 @@ pub fn Image.read_chip(self) -> Chip {
 }
 
 pub fn Image.save(self, changes: [Change]) {
+  @overwrite(saving_at, [1])
   for change in changes {
     match change {
       :cells(block, at, bytes) => @overwrite(@block_at(block) + at, bytes)
@@ -77,20 +85,14 @@ pub fn Image.save(self, changes: [Change]) {
         @overwrite(counts_at + 8 * block, to_gray(u64(erases)).le_bytes())
     }
   }
+
+  // This needs no sync. If it's lost, the next run only takes more care than it has to.
+  @file.write_at(saving_at, [0])
 }
 
 fn Image.overwrite(self, at: Size, bytes: [u8]) {
-  before = @read(at, bytes.size)
-  {
-    @file.write_at(at, bytes)
-    @file.sync()
-  } catch failure {
-    // After a failed sync the bytes still read back, though they may never reach the disk. They're
-    // taken back, so that the next run doesn't mistake them for saved. The failed handle can't
-    // write.
-    io.open_to_write(@path, create: false).write_at(at, before)
-    fail failure
-  }
+  @file.write_at(at, bytes)
+  @file.sync()
 }
 
 fn Image.read(self, at: Size, size: Size) -> List<u8> {

@@ -20,29 +20,33 @@ test "the file follows the chip, even through a power cut" {
 
   // Images that are already saved depend on these bytes.
   saved = io.read("chip")
-  expect saved[..16] == concat(["flashrec", [64, 0, 0, 0, 2, 0, 0, 0]])
-  expect (saved.load_le64(16), saved.load_le64(24)) == (0b01, 0b10)
-  expect saved.size == 160 and saved[158..] == [0x12, 0x34]
+  expect saved[..17] == concat(["flashrec", [64, 0, 0, 0, 2, 0, 0, 0, 0]])
+  expect (saved.load_le64(17), saved.load_le64(25)) == (0b01, 0b10)
+  expect saved.size == 161 and saved[159..] == [0x12, 0x34]
   expect load("chip").blocks.map(block => block.erases) == [1, 3]
 }
 
-test "a write whose sync failed doesn't read back" {
+test "a write that a failed sync lost is made durable before the next edit" {
   create("chip", 2, 64)
-  opened = open_to_edit("chip")
-  Disk.failing_syncs = 1
-  expect opened.save([:cells(0, 0, [0])]) fails io.Error { .. }
-  expect opened.read_chip().blocks == Chip.blank(2, 64).blocks
+  Disk.syncs_before_failure = 1
+  expect open_to_edit("chip").save([:cells(0, 0, [0])]) fails io.Error { .. }
+  expect Disk.has_lost_writes()
+
+  Disk.syncs_before_failure = none
+  seen = open_to_edit("chip").read_chip()
+  Disk.restart(each(0..10))
+  expect seen.cells(0)[0] == 0 and load("chip").blocks == seen.blocks
 }
 
 test "a file of the wrong size or shape is refused" {
   create("chip", 2, 64)
   saved = io.read("chip")
-  io.save("short", saved[..each(0, 15, 159)])
+  io.save("short", saved[..each(0, 16, 160)])
   expect load("short") fails NotAnImage {}
 
   // These are in the magic word, the block size, the number of blocks and an erase count.
   var odd = copy saved
-  odd[each(0, 11, 12, 23)] = 0x7f
+  odd[each(0, 11, 12, 24)] = 0x7f
   io.save("odd", odd)
   expect load("odd") fails NotAnImage {}
 }

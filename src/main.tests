@@ -73,7 +73,7 @@ test "a file that can't be used is reported" with scenarios {
     expect run_command("add x face steps") == failure(2, "that file isn't a flash image")
 
     var damaged = read_file_bytes("w") else panic("it exists")
-    damaged[32] = 0
+    damaged[33] = 0
     write_file("x", damaged)
     expect run_command("get x face steps")
       == failure(2, "block 0 is damaged, and not by a power cut")
