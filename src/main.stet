@@ -10,6 +10,7 @@ import ./image { BlockCount, NotAnImage }
 import ./name { Name }
 import ./power { Power, PowerCut }
 import ./report
+import ./script { CutAtLine }
 import ./store { Damaged, Store }
 
 // Keeps records on a simulated flash chip, and erases only when it must.
@@ -24,6 +25,8 @@ type Command =
   | set(image: cli.File, record: Text, field: Text, value: Text, Supply)
   // add to a counter, by default 1
   | add(image: cli.File, record: Text, field: Text, amount: Text?, Supply)
+  // carry out the create, set and add lines on standard input
+  | run(image: cli.File, Supply)
   // print every value, and each block's erase count
   | show(image: cli.File)
   // print each field's room, and how much of it is used
@@ -57,6 +60,11 @@ fn run(command: Command) {
     :add(file, record, field, amount, supply) => edit_store(file.path(), supply, (edit flash) => {
       commands.add(edit flash, record, field, amount else "1")
     })
+    :run(file, supply) => {
+      // This comes before the lock, so that a slow writer doesn't hold up other runs.
+      lines = io.read_stdin()
+      edit_store(file.path(), supply, (edit flash) => script.run(edit flash, lines))
+    }
     :show(file) => io.write_stdout(report.values_and_erases(read_store(file.path())))
     :layout(file) => io.write_stdout(report.layouts(read_store(file.path())))
   }
@@ -65,15 +73,20 @@ fn run(command: Command) {
 fn read_store(path: Path) -> Store { Store.mount(image.load(path)) }
 
 // Every command that edits an image goes through here.
-fn edit_store(path: Path, supply: Supply, change: fn(edit Store) fails Refused | PowerCut) {
+fn edit_store(
+  path: Path,
+  supply: Supply,
+  change: fn(edit Store) fails Refused | PowerCut | CutAtLine,
+) {
   opened = image.open_to_edit(path)
   var flash = Store.mount(opened.read_chip())
   if supply.cut_after is some(flips) { flash.set_power(Power.cut_after(flips, supply.seed)) }
 
-  change(edit flash) catch PowerCut(cut) {
-    // The image keeps the half-finished work, as a chip would.
-    opened.save(flash.take_changes())
-    fail cut
+  change(edit flash) catch failure {
+    // After a power cut the image keeps the half-finished work, as a chip would. After a refusal it
+    // keeps nothing, so a script with a mistake can be mended and run again.
+    if failure is not Refused(_) { opened.save(flash.take_changes()) }
+    fail failure
   }
 
   opened.save(flash.take_changes())
@@ -93,6 +106,7 @@ fn main() -> u8 {
       Damaged(damaged) =>
         report_error(2, "block {damaged.block} is damaged, and not by a power cut")
       PowerCut(_) => report_error(3, "the power was cut")
+      CutAtLine(cut) => report_error(3, "the power was cut at line {cut.line_number}")
     }
   }
 

@@ -148,6 +148,39 @@ test "each interrupted erase is counted" with scenarios {
   })
 }
 
+test "a script's lines are carried out in order" with scenarios {
+  with_watch(() => {
+    _ = ok("format x")
+    _ = ok(
+      "run x",
+      "# a day\r\ncreate f n:counter c:color\n\nadd f n 7\nset f n 2\n add\tf n\nset f c #0a0b0c",
+    )
+    expect ok("show x").starts_with("f n 3\nf c #0a0b0c\n")
+  })
+}
+
+test "a script with a mistake changes nothing" with scenarios {
+  with_watch(() => {
+    before = read_file_bytes("w")
+    expect run_command("run w", "add face steps\nset face dark yes")
+      == failure(1, "line 2: dark is a flag, so it takes on or off")
+    expect run_command("run w", "create a/b c:flag")
+      == failure(1, "line 1: a/b can't be a record's name")
+    expect run_command("run w", [0xff]) == failure(1, "line 1: it isn't UTF-8")
+    expect run_command("run w", "set face dark").stderr
+      .starts_with("flashrec: line 1: expected set")
+    expect read_file_bytes("w") == before
+  })
+}
+
+test "a cut in a script keeps the lines before it" with scenarios {
+  with_watch(() => {
+    expect run_command("run w --cut-after 2", "add face steps 2\n".repeat(4))
+      == failure(3, "the power was cut at line 3")
+    expect ok("get w face steps") == "4\n"
+  })
+}
+
 // The machine that runs the simulation can fail too.
 
 const read_all: List<Text> = ["get w face steps", "get w face dark", "get w face accent"]

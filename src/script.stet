@@ -1,0 +1,40 @@
+// Runs many edits in one go. A script has one on each line, as on the command line but with no
+// image.
+import ./commands { Refused }
+import ./name { Name }
+import ./power { PowerCut }
+import ./store { Store }
+
+// The lines before this one have been carried out.
+pub data CutAtLine { line_number: Int }
+
+pub fn run(edit flash: Store, script: [u8]) fails Refused | CutAtLine {
+  for index, line in script.lines() {
+    line_number = index + 1
+    run_line(edit flash, line) catch failure {
+      match failure {
+        Refused(refused) => fail Refused { message: "line {line_number}: {refused.message}" }
+        PowerCut(_) => fail CutAtLine { line_number }
+      }
+    }
+  }
+}
+
+fn run_line(edit flash: Store, line: [u8]) {
+  text = line.utf8() else fail Refused { message: "it isn't UTF-8" }
+  if text.is_blank() or text.trim_start().starts_with("#") { return }
+
+  words = text.words().map(word => "{word}")
+  match words {
+    ["set", record, field, value] => commands.set(edit flash, record, field, value)
+    ["add", record, field] => commands.add(edit flash, record, field, "1")
+    ["add", record, field, amount] => commands.add(edit flash, record, field, amount)
+    ["create", record, ..] => {
+      name = Name.of(record) else fail Refused { message: "{record} can't be a record's name" }
+      commands.create(edit flash, name, words[2..])
+    }
+    else => fail Refused {
+      message: "expected set RECORD FIELD VALUE, add RECORD FIELD [AMOUNT] or create RECORD FIELDS",
+    }
+  }
+}
