@@ -34,7 +34,10 @@ pub fn Area.used(self, cells: [u8]) -> Size {
   claim result == 0 or @is_marked(cells, result - 1)
   claim every slot in result..@slots() { not @is_marked(cells, slot) }
 
-  for slot in reverse 0..@slots() {
+  // Most of a large area is blank, so this first skips whole bytes.
+  marks = cells[@at..@at + (@slots() + 7) / 8]
+  last_byte = marks.find_last_where(byte => byte != erased_byte) else return 0
+  for slot in reverse 0..min(8 * last_byte + 8, @slots()) {
     if @is_marked(cells, slot) { return slot + 1 }
   }
 
