@@ -50,10 +50,7 @@ fn run(command: Command) {
     :create(file, record, fields, supply) => edit_store(file.path(), supply, (edit flash) => {
       commands.create(edit flash, record, fields)
     })
-    :get(file, record, field) => {
-      value = commands.get(read_store(file.path()), record, field)
-      io.write_stdout("{value}\n")
-    }
+    :get(file, record, field) => Console.print(commands.get(read_store(file.path()), record, field))
     :set(file, record, field, value, supply) => edit_store(file.path(), supply, (edit flash) => {
       commands.set(edit flash, record, field, value)
     })
@@ -65,10 +62,12 @@ fn run(command: Command) {
       lines = io.read_stdin()
       edit_store(file.path(), supply, (edit flash) => script.run(edit flash, lines))
     }
-    :show(file) => io.write_stdout(report.values_and_erases(read_store(file.path())))
-    :layout(file) => io.write_stdout(report.layouts(read_store(file.path())))
+    :show(file) => print(report.values_and_erases(read_store(file.path())))
+    :layout(file) => print(report.layouts(read_store(file.path())))
   }
 }
+
+fn print(text: Str) { io.with_stdout(add => add(text)) }
 
 fn read_store(path: Path) -> Store { Store.mount(image.load(path)) }
 

@@ -1,6 +1,7 @@
 // These tests run the real main on a simulated machine.
 import server/scenarios {
-  CommandResult, check_all_or_nothing, check_concurrent, read_file_bytes, run_command, write_file,
+  CommandResult, check_all_or_nothing, check_concurrent, read_file_bytes, run_command,
+  start_command, write_file,
 }
 
 // Runs a command that has to succeed, and returns what it prints.
@@ -115,6 +116,14 @@ test "layout shows room moving to the field that used up its own" with scenarios
         accent (color): 35 B, 0/11 slots
 
       """
+  })
+}
+
+test "a reader that goes away ends the tool quietly" with scenarios {
+  with_watch(() => {
+    process = start_command("show w")
+    process.close_output()
+    expect process.wait_for_exit(1m) == 141 and process.stderr() == ""
   })
 }
 
