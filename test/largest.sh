@@ -1,0 +1,23 @@
+#!/bin/sh
+# Fills the largest chip with records, one of which has about as many fields as a page can hold.
+set -eu
+
+"$PROGRAM" format big --blocks 4096 --block-size 65536
+{
+  echo "create wide $(seq -f 'f%g:counter' -s ' ' 3100)"
+  seq -f 'create r%g steps:counter dark:flag accent:color' 4094
+  echo 'set r4094 accent ff8800'
+  seq -f 'set wide f%g 4294967295' 20
+  seq -f 'set wide f3100 %g000' 300
+} | "$PROGRAM" run big
+
+"$PROGRAM" show big > shown
+[ "$(wc -l < shown)" -eq $((3100 + 4094 * 3 + 1)) ]
+grep -qx 'r4094 accent #ff8800' shown
+grep -qx 'wide f20 4294967295' shown
+grep -qx 'wide f3100 300000' shown
+grep -q '^erases: [1-9]' shown
+"$PROGRAM" layout big | grep -c ': block ' | grep -qx 4095
+
+if "$PROGRAM" create big extra dark:flag 2> err; then exit 1; fi
+grep -q 'the flash is full' err
