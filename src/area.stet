@@ -70,6 +70,8 @@ pub fn Area.advance(self, edit chip: Chip, block: Size, steps: Size) fails Power
   at = @at + slot / 8
   byte = chip.cells(block)[at]
   marked = byte & ~(u8(1) << (slot % 8))
+
+  // Only one bit changes, so a power cut has no halfway state to leave.
   prove every cut: u8 {
     if is_between(byte, cut, marked) { cut == byte or cut == marked }
   }

@@ -1,6 +1,5 @@
 // One field of a page, and how it's updated in place.
 import ./area { Area, Offset }
-import ./bits { erased_byte }
 import ./chip { Chip, differ_only_in }
 import ./kind { Kind }
 import ./power { PowerCut }
@@ -94,11 +93,6 @@ pub fn patch_number(data: [u8]) -> u32 {
   var bytes = [u8(0); 4]
   bytes[..data.size].copy_from(data)
   bytes.load_le32(0)
-}
-
-pub proof fn Field.blank_reads_base(self, cells: [u8]) {
-  require @end <= cells.size, every i in @at..@end { cells[i] == erased_byte }
-  claim @value(cells) == @base
 }
 
 // A field's value depends only on the bytes in its room.

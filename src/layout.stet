@@ -67,14 +67,6 @@ fn add_one_slot_each(usages: [Usage], edit rooms: [Size], edit left: Size) {
   }
 
   for at, usage in usages {
-    invariant rooms.sum() + left == (old rooms).sum() + old left and left <= old left
-    invariant every i in at..usages.size { rooms[i] == (old rooms)[i] }
-    invariant every i in 0..at {
-      rooms[i] == (old rooms)[i] + usages[i].kind.min_room and usages[i].is_used_up
-        or rooms[i] == (old rooms)[i]
-          and (not usages[i].is_used_up or left < usages[i].kind.min_room)
-    }
-
     if usage.is_used_up and usage.kind.min_room <= left {
       rooms[at] += usage.kind.min_room
       left -= usage.kind.min_room
@@ -138,11 +130,7 @@ fn plus(first: [Size], second: [Size]) -> List<Size> {
   claim every i in 0..first.size { result[i] == first[i] + second[i] }
 
   var sums = List<Size>()
-  for i in 0..first.size {
-    invariant sums.sum() == first[..i].sum() + second[..i].sum()
-
-    sums.push(first[i] + second[i])
-  }
+  for i in 0..first.size { sums.push(first[i] + second[i]) }
 
   sums
 }

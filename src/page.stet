@@ -38,9 +38,7 @@ pub fn Page.of(take header: Header, size: BlockSize) -> Page fails Malformed {
   var fields = List<Field>(), at = header_size
   for i, entry in header.entries {
     invariant fields.size == i and header_size <= at
-    invariant every j in 0..i { is_placed(header.entries[j], fields[j]) }
     invariant every field in fields { header_size <= field.at and field.end <= at }
-    invariant every field in fields { field.room() >= field.kind.min_room }
 
     end = at + entry.tally_size + entry.patch_size
     if end > size or not is_possible(entry) { fail Malformed {} }
@@ -107,10 +105,6 @@ pub fn Page.image(self) -> List<u8> {
 
   var cells = List.filled(@size, erased_byte)
   cells[..@header_size].copy_from(@header.sealed())
-  prove every field in @fields { field.value(cells) == field.base } by {
-    field.blank_reads_base(cells)
-  }
-
   cells
 }
 

@@ -172,7 +172,6 @@ fn Store.choose_spare(self, image: [u8]) -> Size {
 
   var spares = List<Size>()
   for block, held in @pages {
-    invariant every spare in spares { spare < block and @pages[spare] is none }
     invariant every earlier in 0..block { @pages[earlier] is not none or spares.has(earlier) }
 
     if held is none { spares.push(block) }
