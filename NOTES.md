@@ -17,3 +17,23 @@
 4. A field that used up its room gets priority in the next layout.
 5. A block is erased only when it must be, and never while it holds a record's current page.
 6. The erase counts are the erases that really began, whatever power cuts there were.
+
+## Other rules
+- A field has used up its room if an update didn't fit in it, or if all its slots and tally bits are
+  used. Such fields are served first. The others share the rest, about half by their latest use.
+- A counter runs from 0 to 4,294,967,295, and an `add` that would pass that is refused. A rise of up
+  to 33 goes in the tally and any other change in a patch slot, or in the other if that one is full.
+- A new field is 0, off or #000000. Setting a field to the value that it has flips no bits.
+- A record's fields are fixed when it's created, and a record can't be removed.
+- A name is 1 to 255 ASCII letters, digits, dashes or underscores.
+- A chip has 2 to 4,096 blocks of 64 to 65,536 bytes. Each record takes one block, and one block
+  always stays a spare. `format` never overwrites a file.
+- A rewrite takes the least worn spare that needs no erase, or else the least worn spare. A record
+  is never moved just to even out wear.
+- An erase that the power interrupts counts as an erase.
+- Each line of a script is its own update, so a cut keeps the lines before it. If any line is
+  refused, none is saved. Blank lines and those that begin with # are skipped.
+- A command that exits with 2 because the disk failed may still have saved its update.
+- Runs on the same image take turns.
+- The simulated cells don't decay, so there's no checksum. A header that no power cut could have
+  left makes the image unusable, with exit code 2. Other damage reads as edits or as a torn page.
