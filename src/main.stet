@@ -4,7 +4,7 @@
 import cli
 import io
 import system
-import ./chip { BlockSize }
+import ./chip { BlockSize, Chip }
 import ./commands { Refused }
 import ./image { BlockCount, NotAnImage }
 import ./name { Name }
@@ -12,6 +12,9 @@ import ./power { Power, PowerCut }
 import ./report
 import ./script { CutAtLine }
 import ./store { Damaged, Store }
+
+// The rules about when a block may be erased are on `install`, so nothing else may erase one.
+claim never uses Chip.erase except [Store.install]
 
 // Keeps records on a simulated flash chip, and erases only when it must.
 type Command =
