@@ -31,6 +31,11 @@ pub fn wrap(contents: [u8]) -> List<u8> {
 // Reads the header at the start of a block.
 pub fn open(cells: [u8]) -> Opened {
   require cells.size >= overhead
+  claim if result is :whole(contents) {
+    overhead + contents.size <= cells.size
+      and is_sealed(cells[..overhead + contents.size])
+      and cells[overhead..overhead + contents.size] == contents
+  }
 
   (size, inverted) = (cells.load_le16(0), cells.load_le16(2))
   if size & inverted != 0 { return :torn }
@@ -67,7 +72,29 @@ pub proof fn only_a_whole_header_opens(sealed: [u8], cells: [u8]) {
   tearing_loses_zeros(cells[overhead..sealed.size], sealed[overhead..])
 }
 
-spec fn is_sealed(sealed: [u8]) -> Bool {
+// An interrupted erase can't make a torn header whole or damaged, whatever had torn it.
+pub proof fn a_torn_header_stays_torn(before: [u8], after: [u8]) {
+  require overhead <= before.size <= 65_536, can_become(after, before)
+  require open(before) is :torn
+  claim open(after) is :torn
+
+  prove every i in 0..before.size { only_clears(after[i], before[i]) }
+  prove only_clears(after[0], before[0]) and only_clears(after[1], before[1])
+  prove only_clears(after[2], before[2]) and only_clears(after[3], before[3])
+  prove only_clears(after[4], before[4]) and only_clears(after[5], before[5])
+  prove only_clears(after[6], before[6]) and only_clears(after[7], before[7])
+  prove after.load_le32(4) >= before.load_le32(4)
+
+  if after.load_le16(0) & after.load_le16(2) == 0 {
+    prove before.load_le16(0) & before.load_le16(2) == 0
+    prove before.load_le16(0) == ~before.load_le16(2)
+    prove after.load_le16(0) == before.load_le16(0) and after.load_le16(2) == before.load_le16(2)
+    end = overhead + before.load_le16(0)
+    tearing_loses_zeros(after[overhead..end], before[overhead..end])
+  }
+}
+
+pub spec fn is_sealed(sealed: [u8]) -> Bool {
   overhead <= sealed.size <= overhead + 0xffff
     and sealed.load_le16(0) == sealed.size - overhead
     and sealed.load_le16(2) == ~sealed.load_le16(0)
