@@ -11,7 +11,7 @@ test "the format, worked by hand" {
   expect sample.sealed() == seal.wrap(record + field)
 }
 
-test "a header reads back" (generation: u32, fields: List<(Kind, u32, u16, u16)>) {
+test "a header reads back" (generation: Size, fields: List<(Kind, u32, u16, u16)>) {
   var entries = List<Entry>()
   for i, (kind, base, tally_size, patch_size) in fields {
     entries.push(Entry { name: "field{i}", kind, base, tally_size, patch_size })
@@ -27,6 +27,6 @@ test "a well-sealed header that makes no sense is refused" {
   expect read(seal.wrap(contents[..contents.size - 1])) fails Malformed {}
 
   // These are the generation's highest byte, the record's name and the field's kind.
-  contents[each(7, 9, 12)] = 0x7f
+  contents[each(7, 9, 12)] = each(0x7f, 0xff)
   expect read(seal.wrap(contents)) fails Malformed {}
 }
