@@ -81,6 +81,9 @@ pub fn Chip.write(edit self, block: Size, at: Size, bytes: [u8]) fails PowerCut 
 pub fn Chip.erase(edit self, block: Size) fails PowerCut {
   require block < @blocks.size
   claim differ_only_in(old self, self, block, 0, @block_size)
+
+  // Wherever the power fails, it has only turned zeros into ones.
+  claim can_become(@cells(block), (old self).cells(block))
   claim if succeeds {
     every cell in @cells(block) { cell == erased_byte }
   }

@@ -1,5 +1,5 @@
 // A page holds one record and fills one block: a header, and then each field's room.
-import ./bits { erased_byte }
+import ./bits { can_become, erased_byte }
 import ./chip { BlockSize, Chip, differ_only_in }
 import ./field { Field }
 import ./header { Entry, Header, Malformed }
@@ -7,6 +7,7 @@ import ./kind { Kind }
 import ./layout
 import ./name { Name }
 import ./power { PowerCut }
+import ./seal
 import ./usage
 
 // `fields` says where each of the header's entries has its room.
@@ -20,6 +21,14 @@ pub type Page {
   claim every field in @fields { @header_size <= field.at and field.end <= @size }
   claim every field in @fields { field.room() >= field.kind.min_room }
 
+  // The header and the size decide everything else, so a page can be rebuilt from its block.
+  claim @header_size == seal.overhead + @header.contents().size
+  claim every i, entry in @header.entries {
+    is_possible(entry) and is_placed(entry, @fields[i], start_of(@fields, i, @header_size))
+  }
+
+  claim start_of(@fields, @fields.size, @header_size) == @size
+
   // No two fields share a byte.
   claim every later in 0..@fields.size {
     every earlier in 0..later { @fields[earlier].end <= @fields[later].at }
@@ -30,8 +39,8 @@ pub data Declaration { name: Name, kind: Kind }
 // Fails unless the header's entries are possible, and their rooms exactly fill the page.
 pub fn Page.of(take header: Header, size: BlockSize) -> Page fails Malformed {
   claim if succeeds { result.header == old header and result.size == size }
-  claim if succeeds {
-    every i, entry in (old header).entries { is_placed(entry, result.fields[i]) }
+  claim every page: Page {
+    if page.header == old header and page.size == size { succeeds and result == page }
   }
 
   header_size = header.size()
@@ -39,6 +48,15 @@ pub fn Page.of(take header: Header, size: BlockSize) -> Page fails Malformed {
   for i, entry in header.entries {
     invariant fields.size == i and header_size <= at
     invariant every field in fields { header_size <= field.at and field.end <= at }
+    invariant at == start_of(fields, i, header_size)
+    invariant every j in 0..i {
+      is_possible(header.entries[j])
+        and is_placed(header.entries[j], fields[j], start_of(fields, j, header_size))
+    }
+
+    invariant every page: Page {
+      if page.header == header and page.size == size { fields == page.fields[..i] }
+    }
 
     end = at + entry.tally_size + entry.patch_size
     if end > size or not is_possible(entry) { fail Malformed {} }
@@ -56,10 +74,18 @@ fn is_possible(entry: Entry) -> Bool {
     and (entry.kind is :counter or entry.tally_size == 0)
 }
 
-spec fn is_placed(entry: Entry, field: Field) -> Bool {
+spec fn is_placed(entry: Entry, field: Field, at: Int) -> Bool {
   field.kind == entry.kind
     and field.base == entry.base
-    and field.room() == entry.tally_size + entry.patch_size
+    and field.at == at
+    and field.split == at + entry.tally_size
+    and field.end == field.split + entry.patch_size
+}
+
+spec fn start_of(fields: [Field], index: Int, header_size: Int) -> Int {
+  require 0 <= index <= fields.size
+
+  if index == 0 { header_size } else { fields[index - 1].end }
 }
 
 // The size of the smallest page that can hold such a record.
@@ -68,10 +94,22 @@ pub fn size_needed(record: Name, declared: [Declaration]) -> Size {
     + declared.sum(field => field.kind.min_room)
 }
 
+// Whether this is a record's first page, with just the fields that were declared, and all at zero.
+pub spec fn Page.is_new(self, record: Str, declared: [Declaration]) -> Bool {
+  @header.record == record
+    and @header.generation == 0
+    and @fields.size == declared.size
+    and every i, field in declared {
+      @header.entries[i].name == field.name
+        and @fields[i].kind == field.kind
+        and @fields[i].base == 0
+    }
+}
+
 // A new record's page, in which every value is zero. Returns none if the record doesn't fit.
 pub fn Page.first(record: Name, declared: [Declaration], size: BlockSize) -> Page? {
   require declared.size > 0
-  claim if result is some(page) { page.size == size and page.header.record == record }
+  claim if result is some(page) { page.size == size and page.is_new(record, declared) }
 
   kinds = declared.map(field => field.kind)
   space = size - header.size_for(record, declared.map(field => field.name))
@@ -89,23 +127,70 @@ pub fn Page.first(record: Name, declared: [Declaration], size: BlockSize) -> Pag
   }
 }
 
+// Whether a block holds this page, with any edits. For none, whether it's blank or torn. A block
+// that holds neither is damaged.
+pub spec fn holds(cells: [u8], found: Page?) -> Bool {
+  opaque
+
+  64 <= cells.size <= 65_536
+    and if found is some(page) {
+      page.size == cells.size and page.header.is_in(cells)
+    } else {
+      seal.open(cells) is :torn
+    }
+}
+
 // Returns none if the block has no whole page.
 pub fn Page.read(cells: [u8]) -> Page? fails Malformed {
   require 64 <= cells.size <= 65_536
   claim if succeeds and result is some(page) { page.size == cells.size }
+  claim never panics
+  claim terminates
+  claim if succeeds { holds(cells, result) }
+  claim every found: Page? {
+    if holds(cells, found) { succeeds and result == found }
+  }
 
   Page.of(try header.read(cells), cells.size)
 }
 
 // What a block holds just after this page has been written to it.
 pub fn Page.image(self) -> List<u8> {
-  claim result.size == @size
+  claim result.size == @size and holds(result, self)
   claim every i in @header_size..@size { result[i] == erased_byte }
   claim every field in @fields { field.value(result) == field.base }
 
   var cells = List.filled(@size, erased_byte)
-  cells[..@header_size].copy_from(@header.sealed())
+  sealed = @header.sealed()
+  cells[..@header_size].copy_from(sealed)
+  proof seal.only_a_whole_header_opens(sealed, cells)
   cells
+}
+
+// A page is there for just as long as its header is intact. Any ones in place of that header's
+// zeros, as an interrupted write or erase leaves, make the block torn.
+pub proof fn Page.lasts_while_its_header_does(self, before: [u8], after: [u8]) {
+  require holds(before, self), after.size == before.size
+  require before.size == @size, can_become(after[..@header_size], before[..@header_size])
+  claim if after[..@header_size] == before[..@header_size] {
+    holds(after, self)
+  } else {
+    holds(after, none)
+  }
+
+  seal.only_a_whole_header_opens(before[..@header_size], after)
+}
+
+// An interrupted erase leaves what the block held, or nothing.
+pub proof fn erasing_only_tears(before: [u8], after: [u8], found: Page?) {
+  require holds(before, found), can_become(after, before)
+  claim holds(after, found) or holds(after, none)
+
+  if found is some(page) {
+    page.lasts_while_its_header_does(before, after)
+  } else {
+    seal.a_torn_header_stays_torn(before, after)
+  }
 }
 
 pub fn Page.find_field(self, name: Str) -> Size? {
@@ -127,6 +212,11 @@ pub fn Page.update(self, edit chip: Chip, block: Size, index: Size, value: u32) 
       == if i == index and succeeds and result { value } else { field.value(before) }
   } by {
     if i != index { field.reads_only_its_room(before, chip.cells(block)) }
+  }
+
+  claim if holds(before, self) { holds(chip.cells(block), self) } by {
+    prove chip.cells(block)[..@header_size] == before[..@header_size]
+    @lasts_while_its_header_does(before, chip.cells(block))
   }
 
   claim differ_only_in(old chip, chip, block, @header_size, @size)
