@@ -4,6 +4,7 @@
 // generation, which takes over at the moment that its header is whole. The old page is just left
 // behind, and is only erased when a later rewrite needs its block.
 import ./bits { can_become }
+import ./census { are_newest, are_readable, has_record, pages_in }
 import ./chip { Change, Chip }
 import ./name { Name }
 import ./page { Declaration, Page }
@@ -29,24 +30,74 @@ pub type CreateError =
 // Finds each record's current page. Recovering from a power cut takes nothing more, and no writes.
 pub fn Store.mount(take chip: Chip) -> Store fails Damaged {
   require chip.blocks.size > 0
+  spec whole = pages_in((old chip).blocks)
   claim if succeeds { result.chip == old chip }
+  claim if succeeds {
+    are_readable(result.chip.blocks) and are_newest(result.pages, whole)
+  }
 
-  var pages = List<Page?>(), newest = Map<Text, (Size, Int)>()
+  claim every current: List<Page?> {
+    if are_readable((old chip).blocks) and are_newest(current, whole) and current.has(none) {
+      succeeds
+    }
+  }
+
+  var pages = List<Page?>(), newest = Map<Text, (Size, Size)>(), seen = Set<(Text, Size)>()
   for block in 0..chip.blocks.size {
+    invariant pages.size == block
+    invariant are_readable(chip.blocks[..block])
+    invariant are_newest(pages, whole[..block])
+    invariant every at, held in pages {
+      if held is some(current) {
+        newest.get(current.header.record) == (at, current.header.generation)
+      }
+    }
+
+    invariant every record, (at, generation) in newest {
+      at < block
+        and pages[at] is some(current)
+        and current.header.record == record
+        and current.header.generation == generation
+    }
+
+    invariant every held in whole[..block] {
+      if held is some(earlier) { seen.has((earlier.header.record, earlier.header.generation)) }
+    }
+
+    invariant every (record, generation) in seen {
+      any held in whole[..block] {
+        held is some(earlier)
+          and earlier.header.record == record
+          and earlier.header.generation == generation
+      }
+    }
+
     found = Page.read(chip.cells(block)) catch _ { fail Damaged { block } }
+    prove found == whole[block]
     pages.push(none)
     candidate = found else continue
-    if newest.get(candidate.header.record) is some((rival, generation)) {
-      if generation == candidate.header.generation { fail Damaged { block } }
-      if generation > candidate.header.generation { continue }
+    (record, generation) = (candidate.header.record, candidate.header.generation)
+
+    // No generation is written twice, so even two that have been replaced are damage.
+    if seen.has((record, generation)) { fail Damaged { block } }
+    seen.add((record, generation))
+
+    if newest.get(record) is some((rival, rival_generation)) {
+      if rival_generation > generation { continue }
       pages[rival] = none
     }
 
-    newest[candidate.header.record] = (block, candidate.header.generation)
+    newest[record] = (block, generation)
     pages[block] = candidate
   }
 
-  if newest.size == pages.size { fail Damaged { block: pages.size - 1 } }
+  prove every current: List<Page?> {
+    if are_newest(current, whole) { current == pages }
+  } by {
+    if are_newest(current, whole) { census.newest_are_unique(current, pages, whole) }
+  }
+
+  if not pages.has(none) { fail Damaged { block: pages.size - 1 } }
   Store { chip, pages }
 }
 

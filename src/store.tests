@@ -85,6 +85,28 @@ fn store_with(records: [Name], blocks: Size, block_size: Size) -> Store {
   store
 }
 
+// The blocks of a store's first three pages of one record, from the oldest to the newest.
+fn three_generations() -> List<Block> {
+  var store = store_with(["a"], blocks: 3, block_size: 74)
+  for color in 1..=4 { expect store.try_set("a", 2, u32(color)) }
+  expect store.page(2).header.generation == 2
+  store.chip.blocks
+}
+
+test "the highest generation is current, in any order of blocks" {
+  blocks = three_generations()
+  order = each([0, 1, 2], [0, 2, 1], [1, 0, 2], [1, 2, 0], [2, 0, 1], [2, 1, 0])
+  store = Store.mount(Chip.new(74, order.map(generation => blocks[generation])))
+  expect store.pages.map(held => held is not none) == order.map(generation => generation == 2)
+  expect store.values("a") == [0, 0, 4]
+}
+
+// If this chip were mounted, erasing the page between the twins would leave one that couldn't be.
+test "a generation that's there twice is damage, even if it has been replaced" {
+  blocks = three_generations()
+  expect Store.mount(Chip.new(74, [blocks[0], blocks[1], blocks[0]])) fails Damaged { block: 2 }
+}
+
 test "blank spares are used before any erase, and then the wear is even" {
   var store = store_with(["a"], blocks: 4, block_size: 80)
   for color in 1..=500 {

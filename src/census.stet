@@ -1,0 +1,62 @@
+// Which pages a chip holds, and which of them are current. These are the terms of the claims about
+// a restart, and none of this runs.
+import ./chip { Block }
+import ./page { Page, holds }
+
+// Whether no block is damaged.
+pub spec fn are_readable(blocks: [Block]) -> Bool {
+  every block in blocks { holds(block.cells, page_in(block.cells)) }
+}
+
+// Each block's whole page, if it has one. That includes the pages that have been replaced.
+pub spec fn pages_in(blocks: [Block]) -> List<Page?> {
+  claim result.size == blocks.size
+  claim every i, block in blocks { result[i] == page_in(block.cells) }
+
+  blocks.map(block => page_in(block.cells))
+}
+
+pub spec fn page_in(cells: [u8]) -> Page? {
+  opaque
+
+  claim every found: Page? {
+    if holds(cells, found) { result == found }
+  }
+
+  if 64 <= cells.size <= 65_536 {
+    Page.read(cells) catch _ { none }
+  } else {
+    none
+  }
+}
+
+// Whether `current` has, of the pages that were found, each record's highest generation and no
+// other.
+pub spec fn are_newest(current: [Page?], found: [Page?]) -> Bool {
+  current.size == found.size
+    and (every block, held in current { held is none or held == found[block] })
+    and (every held in found {
+      if held is some(page) { has_record(current, page.header.record) }
+    })
+    and every block in 0..found.size {
+      every other in 0..found.size {
+        if block != other
+            and found[block] is some(page)
+            and found[other] is some(rival)
+            and page.header.record == rival.header.record {
+          page.header.generation != rival.header.generation
+            and (current[block] is none or page.header.generation > rival.header.generation)
+        }
+      }
+    }
+}
+
+pub spec fn has_record(pages: [Page?], record: Str) -> Bool {
+  any held in pages { held is some(page) and page.header.record == record }
+}
+
+// The cells leave no choice of current pages.
+pub proof fn newest_are_unique(first: [Page?], second: [Page?], found: [Page?]) {
+  require are_newest(first, found), are_newest(second, found)
+  claim first == second
+}
