@@ -60,3 +60,53 @@ pub proof fn newest_are_unique(first: [Page?], second: [Page?], found: [Page?]) 
   require are_newest(first, found), are_newest(second, found)
   claim first == second
 }
+
+// Whether `fresh` is a later generation of the page that it replaces, or else a new record's.
+pub spec fn may_install(current: [Page?], fresh: Page, replaces: Size?) -> Bool {
+  if replaces is some(retired) {
+    retired < current.size
+      and current[retired] is some(page)
+      and fresh.header.record == page.header.record
+      and fresh.header.generation > page.header.generation
+  } else {
+    not has_record(current, fresh.header.record)
+  }
+}
+
+// The current pages once `fresh` is in `block`, and the block that it replaces is a spare.
+pub spec fn after_install(
+  current: [Page?],
+  block: Int,
+  fresh: Page,
+  replaces: Size?,
+) -> List<Page?> {
+  require 0 <= block < current.size and (replaces else 0) < current.size
+
+  added = current.with_item_at(block, fresh)
+  if replaces is some(retired) { added.with_item_at(retired, none) } else { added }
+}
+
+// A page that's later than any other of its record takes over, whatever its spare held.
+pub proof fn a_later_page_takes_over(
+  current: [Page?],
+  found: [Page?],
+  block: Size,
+  fresh: Page,
+  replaces: Size?,
+) {
+  require are_newest(current, found), block < current.size and current[block] is none
+  require may_install(current, fresh, replaces)
+  claim are_newest(after_install(current, block, fresh, replaces), found.with_item_at(block, fresh))
+
+  after = after_install(current, block, fresh, replaces)
+  prove after[block] == fresh
+  prove every held in found {
+    if held is some(page) { has_record(after, page.header.record) }
+  }
+}
+
+// Nothing depends on what a spare holds.
+pub proof fn a_spare_may_be_torn(current: [Page?], found: [Page?], block: Size) {
+  require are_newest(current, found), block < current.size and current[block] is none
+  claim are_newest(current, found.with_item_at(block, none))
+}

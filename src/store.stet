@@ -3,11 +3,11 @@
 // An update goes in place if it can. If not, the whole record is written to a spare as the next
 // generation, which takes over at the moment that its header is whole. The old page is just left
 // behind, and is only erased when a later rewrite needs its block.
-import ./bits { can_become }
-import ./census { are_newest, are_readable, has_record, pages_in }
-import ./chip { Change, Chip }
+import ./bits { can_become, erased_byte }
+import ./census { are_newest, are_readable, has_record, page_in, pages_in }
+import ./chip { Change, Chip, differ_only_in }
 import ./name { Name }
-import ./page { Declaration, Page }
+import ./page { Declaration, Page, holds }
 import ./power { Power, PowerCut }
 
 // `pages` has each block's current page, or none for a spare.
@@ -16,6 +16,11 @@ pub type Store { pub readonly chip: Chip, pub readonly pages: List<Page?> }
   claim every held in @pages {
     if held is some(current) { current.size == @chip.block_size }
   }
+
+  // `pages` is just what the cells hold: each record's whole page with the highest generation. That
+  // has to be so whenever a method ends, even in a power cut.
+  claim are_readable(@chip.blocks) and are_newest(@pages, pages_in(@chip.blocks))
+  claim @pages.has(none)
 
 // A block holds something that no power cut could have left there.
 pub data Damaged { block: Size }
@@ -101,13 +106,26 @@ pub fn Store.mount(take chip: Chip) -> Store fails Damaged {
   Store { chip, pages }
 }
 
+// When the power comes back, mounting succeeds and finds the same pages and values. So all that's
+// claimed below of a store after a cut is also true of what the next command reads.
+pub proof fn Store.survives_a_restart(self, chip: Chip) {
+  require chip.blocks == @chip.blocks
+  claim Store.mount(chip).pages == @pages and Store.mount(chip).chip.blocks == @chip.blocks
+
+  census.newest_are_unique(Store.mount(chip).pages, @pages, pages_in(chip.blocks))
+}
+
 pub fn Store.set_power(edit self, power: Power) { @chip.power = power }
 
 pub fn Store.take_changes(edit self) -> List<Change> { @chip.take_changes() }
 
 // Returns the block that has the record's current page.
 pub fn Store.find(self, record: Str) -> Size? {
-  claim if result is some(block) { block < @pages.size and @pages[block] is not none }
+  claim if result is some(block) {
+    block < @pages.size and @pages[block] is some(current) and current.header.record == record
+  } else {
+    not has_record(@pages, record)
+  }
 
   try @pages.find_where(held => held is some(current) and current.header.record == record)
 }
@@ -128,7 +146,7 @@ pub fn Store.create(edit self, record: Name, declared: [Declaration]) fails Crea
 
   // One block always stays a spare, or a record that ran out of room could never change again.
   if @pages.count(held => held is none) < 2 { fail CreateError.no_block }
-  _ = @install(first)
+  _ = @install(first, replaces: none)
 }
 
 pub fn Store.page(self, block: Size) -> read Page {
@@ -180,20 +198,20 @@ pub fn Store.set(edit self, block: Size, index: Size, value: u32) -> Size fails 
   current = @pages[block] else never
   if current.update(edit @chip, block, index, value) { return block }
 
-  moved_to = @install(current.successor(@chip.cells(block), index, value))
-  @pages[block] = none
-  moved_to
+  @install(current.successor(@chip.cells(block), index, value), replaces: block)
 }
 
-// Writes a page to a spare, and returns that block.
-fn Store.install(edit self, fresh: Page) -> Size fails PowerCut {
+// Writes a page to a spare, and returns that block. The block that it replaces becomes a spare.
+fn Store.install(edit self, fresh: Page, replaces: Size?) -> Size fails PowerCut {
   require fresh.size == @chip.block_size
+  proved require census.may_install(@pages, fresh, replaces)
+  proved require replaces is not none or @pages.count(held => held is none) >= 2
   claim keeps_current_pages(old self, @chip)
   claim if fails { @pages == old @pages }
   claim if succeeds {
     result < @pages.size
       and (old @pages)[result] is none
-      and @pages == (old @pages).with_item_at(result, fresh)
+      and @pages == census.after_install(old @pages, result, fresh, replaces)
       and every field in fresh.fields { field.value(@chip.cells(result)) == field.base }
   }
 
@@ -206,11 +224,50 @@ fn Store.install(edit self, fresh: Page) -> Size fails PowerCut {
 
   image = fresh.image()
   block = @choose_spare(image)
-  if not can_become(@chip.cells(block), image) { @chip.erase(block) }
-  @chip.write(block, 0, image[..fresh.header_size])
-  prove @chip.cells(block) == image
+  spec found = pages_in(@chip.blocks)
+  proof census.a_spare_may_be_torn(@pages, found, block)
+  proof census.a_later_page_takes_over(@pages, found, block, fresh, replaces)
+  write_page(edit @chip, block, fresh, image)
   @pages[block] = fresh
+  if replaces is some(retired) { @pages[retired] = none }
   block
+}
+
+// Erases the block if it has to, and writes the page, whose image is given.
+fn write_page(edit chip: Chip, block: Size, fresh: Page, image: [u8]) fails PowerCut {
+  require block < chip.blocks.size, fresh.size == chip.block_size, image.size == fresh.size
+  spec before = (old chip).cells(block)
+  spec found = pages_in((old chip).blocks)
+  proved require holds(image, fresh) and are_readable(chip.blocks)
+  proved require every i in fresh.header_size..fresh.size { image[i] == erased_byte }
+  claim differ_only_in(old chip, chip, block, 0, fresh.size)
+  claim if succeeds { chip.cells(block) == image }
+
+  // A cut leaves what was there or a torn block, and never the new page.
+  claim if fails {
+    holds(chip.cells(block), page_in(before)) or holds(chip.cells(block), none)
+  } by {
+    if can_become(chip.cells(block), before) {
+      page.erasing_only_tears(before, chip.cells(block), page_in(before))
+    }
+
+    if can_become(chip.cells(block)[..fresh.header_size], image[..fresh.header_size]) {
+      fresh.lasts_while_its_header_does(image, chip.cells(block))
+    }
+  }
+
+  claim if succeeds {
+    are_readable(chip.blocks) and pages_in(chip.blocks) == found.with_item_at(block, fresh)
+  }
+
+  claim if fails {
+    are_readable(chip.blocks)
+      and (pages_in(chip.blocks) == found
+        or pages_in(chip.blocks) == found.with_item_at(block, none))
+  }
+
+  if not can_become(chip.cells(block), image) { chip.erase(block) }
+  chip.write(block, 0, image[..fresh.header_size])
 }
 
 // Chooses the least worn of the spares that can take the image without an erase, or else of them
@@ -229,9 +286,7 @@ fn Store.choose_spare(self, image: [u8]) -> Size {
   }
 
   spares.sort_by_int(spare => @chip.blocks[spare].erases)
-  spares.first_where(spare => can_become(@chip.cells(spare), image))
-    else spares.first()
-    else panic("a store always has a spare")
+  spares.first_where(spare => can_become(@chip.cells(spare), image)) else spares.first() else never
 }
 
 // Whether each block that had a current page has the same cells in `chip`, and no more erases.

@@ -176,6 +176,7 @@ fn check_against_model(updates: [Update], blocks: Size, block_size: Size, seed: 
 
     if update.cut_after is some(flips) { store.set_power(Power.cut_after(flips % 900, seed)) }
     if store.try_set(record, index, value) { model[number][index] = value }
+    expect store.restarted().pages == store.pages
     store = store.restarted()
     expect [store.values("a"), store.values("b")] == model
 
