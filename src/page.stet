@@ -94,6 +94,11 @@ pub fn size_needed(record: Name, declared: [Declaration]) -> Size {
     + declared.sum(field => field.kind.min_room)
 }
 
+// Whether a block has room for such a record's header, and for one update of each field.
+pub spec fn fits(record: Str, declared: [Declaration], size: Int) -> Bool {
+  17 + record.size + declared.sum(field => 10 + field.name.size + field.kind.min_room) <= size
+}
+
 // Whether this is a record's first page, with just the fields that were declared, and all at zero.
 pub spec fn Page.is_new(self, record: Str, declared: [Declaration]) -> Bool {
   @header.record == record
@@ -110,6 +115,7 @@ pub spec fn Page.is_new(self, record: Str, declared: [Declaration]) -> Bool {
 pub fn Page.first(record: Name, declared: [Declaration], size: BlockSize) -> Page? {
   require declared.size > 0
   claim if result is some(page) { page.size == size and page.is_new(record, declared) }
+  claim (result is not none) == fits(record, declared, size)
 
   kinds = declared.map(field => field.kind)
   space = size - header.size_for(record, declared.map(field => field.name))
@@ -229,33 +235,8 @@ pub fn Page.update(self, edit chip: Chip, block: Size, index: Size, value: u32) 
 // The page that replaces this one when the field at `index` has no room for `value`.
 pub fn Page.successor(self, cells: [u8], index: Size, value: u32) -> Page {
   require cells.size == @size, index < @fields.size
-  claim result.size == @size and result.fields.size == @fields.size
-  claim result.header.record == @header.record
-  claim result.header.generation == @header.generation + 1
-
-  // That field starts at the new value, and every other at the value that it has now.
-  claim every i, field in @fields {
-    result.header.entries[i].name == @header.entries[i].name
-      and result.fields[i].kind == field.kind
-      and result.fields[i].base == if i == index { value } else { field.value(cells) }
-  }
-
-  // A field that used up its room keeps it. It also gains a slot's worth, unless each field with
-  // room left is already within that much of its minimum.
-  claim every i, field in @fields {
-    if i == index or usage.is_full(field, cells) { result.fields[i].room() >= field.room() }
-  }
-
-  claim every i, field in @fields {
-    if (i == index or usage.is_full(field, cells))
-        and result.fields[i].room() < field.room() + field.kind.min_room {
-      every j, other in @fields {
-        j == index
-          or usage.is_full(other, cells)
-          or result.fields[j].room() - other.kind.min_room < field.kind.min_room
-      }
-    }
-  }
+  claim result.size == @size and result.carries_on(self, cells, index, value)
+  claim result.gives_priority(self, cells, index)
 
   usages =
     List.filled_by(@fields.size, i => usage.observe(@fields[i], cells, overflowed: i == index))
@@ -275,4 +256,38 @@ pub fn Page.successor(self, cells: [u8], index: Size, value: u32) -> Page {
 
   next = Header { record: @header.record, generation: @header.generation + 1, entries }
   Page.of(next, @size) catch _ { panic("a layout fills its page") }
+}
+
+// Whether this is the next generation of the same record, with the same fields. The one at `index`
+// starts at `value`, and every other at the value that it had in `cells`.
+pub spec fn Page.carries_on(self, was: Page, cells: [u8], index: Int, value: u32) -> Bool {
+  require cells.size == was.size
+
+  @header.record == was.header.record
+    and @header.generation == was.header.generation + 1
+    and @fields.size == was.fields.size
+    and every i, field in was.fields {
+      @header.entries[i].name == was.header.entries[i].name
+        and @fields[i].kind == field.kind
+        and @fields[i].base == if i == index { value } else { field.value(cells) }
+    }
+}
+
+// Whether each field that used up its room in `was` keeps it. It also has to gain a slot's worth,
+// unless each field with room left is already within that much of its minimum. The field at
+// `overflowed` is the one that an update didn't fit in.
+pub spec fn Page.gives_priority(self, was: Page, cells: [u8], overflowed: Int) -> Bool {
+  require cells.size == was.size
+
+  @fields.size == was.fields.size and every i, field in was.fields {
+    if i == overflowed or usage.is_full(field, cells) {
+      @fields[i].room() >= field.room()
+        and (@fields[i].room() >= field.room() + field.kind.min_room
+          or every j, other in was.fields {
+            j == overflowed
+              or usage.is_full(other, cells)
+              or @fields[j].room() - other.kind.min_room < field.kind.min_room
+          })
+    }
+  }
 }

@@ -133,10 +133,40 @@ pub fn Store.find(self, record: Str) -> Size? {
 pub fn Store.create(edit self, record: Name, declared: [Declaration]) fails CreateError | PowerCut {
   claim keeps_current_pages(old self, @chip)
 
+  // If it finishes, a spare has become the record, with the declared fields and every value zero.
+  claim if succeeds {
+    any block, held in @pages {
+      held is some(first)
+        and (old @pages)[block] is none
+        and @pages == (old @pages).with_item_at(block, first)
+        and first.is_new(record, declared)
+        and every field in first.fields { field.value(@chip.cells(block)) == 0 }
+    }
+  }
+
+  // A cut leaves no record, and a refusal changes nothing at all.
+  claim if fails { @pages == old @pages }
+  claim if fails PowerCut(_) { not has_record(@pages, record) }
+  claim if fails CreateError(_) { @chip == old @chip }
+
+  // It's refused for just these reasons.
+  claim (fails CreateError(_))
+    == (has_record(old @pages, record)
+      or declared.is_empty()
+      or repeats_a_name(declared)
+      or not page.fits(record, declared, @chip.block_size)
+      or (old @pages).count(held => held is none) < 2)
+
   if @find(record) is not none { fail CreateError.exists }
   if declared.is_empty() { fail CreateError.no_fields }
   var names = Set<Text>()
-  for field in declared {
+  for at, field in declared {
+    invariant not repeats_a_name(declared[..at])
+    invariant every earlier in declared[..at] { names.has(earlier.name) }
+    invariant every name in names {
+      any earlier in 0..at { declared[earlier].name == name }
+    }
+
     if names.has(field.name) { fail CreateError.repeated_field(field.name) }
     names.add(field.name)
   }
@@ -147,6 +177,12 @@ pub fn Store.create(edit self, record: Name, declared: [Declaration]) fails Crea
   // One block always stays a spare, or a record that ran out of room could never change again.
   if @pages.count(held => held is none) < 2 { fail CreateError.no_block }
   _ = @install(first, replaces: none)
+}
+
+spec fn repeats_a_name(declared: [Declaration]) -> Bool {
+  any later in 0..declared.size {
+    any earlier in 0..later { declared[earlier].name == declared[later].name }
+  }
 }
 
 pub fn Store.page(self, block: Size) -> read Page {
@@ -180,6 +216,18 @@ pub fn Store.set(edit self, block: Size, index: Size, value: u32) -> Size fails 
           was.fields[i].value((old @chip).cells(block))
         }
     }
+
+  // A record that moves goes to a spare, and its old block becomes one. The new page has the same
+  // names and kinds, and gives priority to the fields that used up their room.
+  claim if now_at == block {
+    @pages == old @pages
+  } else {
+    (old @pages)[now_at] is none
+      and @pages[now_at] is some(now)
+      and @pages == (old @pages).with_item_at(now_at, now).with_item_at(block, none)
+      and now.carries_on(was, (old @chip).cells(block), index, value)
+      and now.gives_priority(was, (old @chip).cells(block), index)
+  }
 
   // No other record is touched, and no block is erased while it has a current page.
   claim every other, held in old @pages {
