@@ -6,7 +6,7 @@
 // Only the last cleared mark counts, so every edit takes effect by clearing a single bit, which a
 // power cut can't leave half done. A tally is an area whose slots have no data.
 import ./bits { can_become, erased_byte, is_between, is_clear }
-import ./chip { Chip, differ_only_in }
+import ./chip { Chip, differ_only_in, only_wrote }
 import ./power { PowerCut }
 
 pub type Offset = Int where 0 <= it <= 65_536
@@ -60,6 +60,7 @@ pub fn Area.advance(self, edit chip: Chip, block: Size, steps: Size) fails Power
   require block < chip.blocks.size, @end <= chip.block_size
   proved require steps > 0 and @used(chip.cells(block)) + steps <= @slots()
   claim differ_only_in(old chip, chip, block, @at, @at + (@slots() + 7) / 8)
+  claim only_wrote(old chip, chip, block, was_cut: fails)
   claim if succeeds {
     @used(chip.cells(block)) == @used((old chip).cells(block)) + steps
   }
@@ -139,6 +140,7 @@ pub fn Area.patch(self, edit chip: Chip, block: Size, data: [u8]) -> Bool fails 
   require block < chip.blocks.size, @end <= chip.block_size, data.size == @width
   spec before = (old chip).cells(block)
   claim differ_only_in(old chip, chip, block, @at, @end)
+  claim only_wrote(old chip, chip, block, was_cut: fails)
   claim if succeeds { result == not @has_no_slot_for(before, data) }
   claim if succeeds and @has_blank_slot(before) { result }
   claim if succeeds and not result { chip == old chip }

@@ -21,6 +21,16 @@ pub type Chip {
   changes: List<Change> = [],
 }
   claim every block in @blocks { block.cells.size == @block_size }
+  claim every method { counts_its_erases(old @blocks, @blocks) }
+
+// Whether a zero has become a one only in a block whose erase count has risen, and no count has
+// fallen or risen by more than one.
+pub spec fn counts_its_erases(before: [Block], after: [Block]) -> Bool {
+  after.size == before.size and every i, block in before {
+    after[i].erases == block.erases + 1
+      or (after[i].erases == block.erases and can_become(block.cells, after[i].cells))
+  }
+}
 
 pub fn Chip.new(block_size: BlockSize, take blocks: List<Block>) -> Chip {
   require blocks.all(block => block.cells.size == block_size)
@@ -54,6 +64,14 @@ pub spec fn differ_only_in(before: Chip, after: Chip, block: Int, from: Int, to:
     }
 }
 
+// Whether a step did no more than clear bits in this block, and was only cut by a failing supply.
+pub spec fn only_wrote(before: Chip, after: Chip, block: Int, was_cut: Bool) -> Bool {
+  0 <= block < min(before.blocks.size, after.blocks.size)
+    and can_become(before.blocks[block].cells, after.blocks[block].cells)
+    and after.blocks[block].erases == before.blocks[block].erases
+    and (before.power is not :steady or (after.power is :steady and not was_cut))
+}
+
 pub fn Chip.write(edit self, block: Size, at: Size, bytes: [u8]) fails PowerCut {
   require block < @blocks.size, at + bytes.size <= @block_size
 
@@ -62,7 +80,7 @@ pub fn Chip.write(edit self, block: Size, at: Size, bytes: [u8]) fails PowerCut 
   proved require can_become(@cells(block)[at..at + bytes.size], bytes)
 
   claim differ_only_in(old self, self, block, at, at + bytes.size)
-  claim @blocks[block].erases == (old @blocks)[block].erases
+  claim only_wrote(old self, self, block, was_cut: fails)
   claim if succeeds { @cells(block)[at..at + bytes.size] == bytes }
   claim if fails { @cells(block)[at..at + bytes.size] != bytes }
   claim every i in 0..bytes.size {
@@ -81,6 +99,7 @@ pub fn Chip.write(edit self, block: Size, at: Size, bytes: [u8]) fails PowerCut 
 pub fn Chip.erase(edit self, block: Size) fails PowerCut {
   require block < @blocks.size
   claim differ_only_in(old self, self, block, 0, @block_size)
+  claim if old @power is :steady { succeeds and @power is :steady }
 
   // Wherever the power fails, it has only turned zeros into ones.
   claim can_become(@cells(block), (old self).cells(block))

@@ -1,6 +1,6 @@
 // One field of a page, and how it's updated in place.
 import ./area { Area, Offset }
-import ./chip { Chip, differ_only_in }
+import ./chip { Chip, differ_only_in, only_wrote }
 import ./kind { Kind }
 import ./power { PowerCut }
 
@@ -54,6 +54,7 @@ pub fn Field.update(self, edit chip: Chip, block: Size, value: u32) -> Bool fail
   // An update reads as the new value if it finishes, and as the old one if the power fails.
   claim @value(chip.cells(block)) == if succeeds and result { value } else { old_value }
   claim differ_only_in(old chip, chip, block, @at, @end)
+  claim only_wrote(old chip, chip, block, was_cut: fails)
   claim if succeeds and @has_room_for((old chip).cells(block), value) { result }
 
   if value == @value(chip.cells(block)) { return true }
@@ -72,6 +73,7 @@ fn Field.update_counter(self, edit chip: Chip, block: Size, value: u32) -> Bool 
   spec old_value = @value((old chip).cells(block))
   claim @value(chip.cells(block)) == if succeeds and result { value } else { old_value }
   claim differ_only_in(old chip, chip, block, @at, @end)
+  claim only_wrote(old chip, chip, block, was_cut: fails)
   claim if succeeds and @has_room_for((old chip).cells(block), value) { result }
 
   tallied = @tally().used(chip.cells(block))

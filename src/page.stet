@@ -1,6 +1,6 @@
 // A page holds one record and fills one block: a header, and then each field's room.
 import ./bits { can_become, erased_byte }
-import ./chip { BlockSize, Chip, differ_only_in }
+import ./chip { BlockSize, Chip, differ_only_in, only_wrote }
 import ./field { Field }
 import ./header { Entry, Header, Malformed }
 import ./kind { Kind }
@@ -226,8 +226,9 @@ pub fn Page.update(self, edit chip: Chip, block: Size, index: Size, value: u32) 
   }
 
   claim differ_only_in(old chip, chip, block, @header_size, @size)
-  claim chip.blocks[block].erases == (old chip).blocks[block].erases
+  claim only_wrote(old chip, chip, block, was_cut: fails)
   claim if succeeds and @fields[index].has_room_for(before, value) { result }
+  claim if succeeds and not result { chip == old chip }
 
   @fields[index].update(edit chip, block, value)
 }

@@ -18,6 +18,7 @@ pub fn Power.drive(edit self, from: [u8], to: [u8]) -> List<u8> {
   require from.size == to.size
   claim result.size == from.size
   claim every i in 0..from.size { is_between(from[i], result[i], to[i]) }
+  claim if old self is :steady { self is :steady and result == to }
 
   var reached = copy to
   if edit self is :failing(flips_left, rng) {

@@ -5,7 +5,7 @@
 // behind, and is only erased when a later rewrite needs its block.
 import ./bits { can_become, erased_byte }
 import ./census { are_newest, are_readable, has_record, page_in, pages_in }
-import ./chip { Change, Chip, differ_only_in }
+import ./chip { Change, Chip, counts_its_erases, differ_only_in }
 import ./name { Name }
 import ./page { Declaration, Page, holds }
 import ./power { Power, PowerCut }
@@ -21,6 +21,15 @@ pub type Store { pub readonly chip: Chip, pub readonly pages: List<Page?> }
   // has to be so whenever a method ends, even in a power cut.
   claim are_readable(@chip.blocks) and are_newest(@pages, pages_in(@chip.blocks))
   claim @pages.has(none)
+
+  // No erase goes uncounted, no count rises without one, and a call erases at most once.
+  claim every method { counts_its_erases(old @chip.blocks, @chip.blocks) }
+  claim every method { Chip.erase.calls.size <= 1 }
+  claim every method {
+    every block, was in old @chip.blocks {
+      @chip.blocks[block].erases == was.erases or Chip.erase(block: block) called
+    }
+  }
 
 // A block holds something that no power cut could have left there.
 pub data Damaged { block: Size }
@@ -149,7 +158,8 @@ pub fn Store.create(edit self, record: Name, declared: [Declaration]) fails Crea
   claim if fails PowerCut(_) { not has_record(@pages, record) }
   claim if fails CreateError(_) { @chip == old @chip }
 
-  // It's refused for just these reasons.
+  // It's refused for just these reasons, and otherwise only a failing supply can stop it.
+  claim if old @chip.power is :steady { never fails PowerCut(_) }
   claim (fails CreateError(_))
     == (has_record(old @pages, record)
       or declared.is_empty()
@@ -238,6 +248,9 @@ pub fn Store.set(edit self, block: Size, index: Size, value: u32) -> Size fails 
 
   claim @chip.blocks[block].erases == (old @chip).blocks[block].erases
 
+  // Only a failing supply can stop it.
+  claim if old @chip.power is :steady { succeeds }
+
   // An update that fits in its field's room is made there.
   claim if was.fields[index].has_room_for((old @chip).cells(block), value) {
     now_at == block and Chip.erase never called
@@ -255,6 +268,7 @@ fn Store.install(edit self, fresh: Page, replaces: Size?) -> Size fails PowerCut
   proved require census.may_install(@pages, fresh, replaces)
   proved require replaces is not none or @pages.count(held => held is none) >= 2
   claim keeps_current_pages(old self, @chip)
+  claim if old @chip.power is :steady { succeeds }
   claim if fails { @pages == old @pages }
   claim if succeeds {
     result < @pages.size
@@ -290,6 +304,7 @@ fn write_page(edit chip: Chip, block: Size, fresh: Page, image: [u8]) fails Powe
   proved require every i in fresh.header_size..fresh.size { image[i] == erased_byte }
   claim differ_only_in(old chip, chip, block, 0, fresh.size)
   claim if succeeds { chip.cells(block) == image }
+  claim if old chip.power is :steady { succeeds }
 
   // A cut leaves what was there or a torn block, and never the new page.
   claim if fails {
