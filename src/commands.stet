@@ -7,8 +7,43 @@ import ./store { CreateError, Store }
 // A request that can't be met. Nothing has been written for it.
 pub data Refused { message: Text }
 
+// The value of a record's field, or none if there's no such field.
+spec fn value_of(flash: Store, record: Str, field: Str) -> u32? {
+  block = try flash.find(record)
+  flash.value(block, try flash.page(block).find_field(field))
+}
+
+spec fn kind_of(flash: Store, record: Str, field: Str) -> Kind? {
+  current = flash.page(try flash.find(record))
+  current.fields[try current.find_field(field)].kind
+}
+
+// Whether every field but this one reads as it did, in every record.
+spec fn keeps_other_values(before: Store, after: Store, record: Str, field: Str) -> Bool {
+  every other_record: Text {
+    every other_field: Text {
+      (other_record == record and other_field == field)
+        or value_of(after, other_record, other_field) == value_of(before, other_record, other_field)
+    }
+  }
+}
+
 // Each field is given as NAME:KIND.
 pub fn create(edit flash: Store, record: Name, fields: [Text]) {
+  // The new record's fields are all zero, and they only exist if it finishes.
+  claim every any_record: Text {
+    every field: Text {
+      if succeeds and any_record == record {
+        value_of(old flash, record, field) is none and (value_of(flash, record, field) else 0) == 0
+      } else {
+        value_of(flash, any_record, field) == value_of(old flash, any_record, field)
+      }
+    }
+  }
+
+  claim if succeeds { flash.find(record) is not none }
+  claim if fails Refused(_) { flash.chip == old flash.chip }
+
   declared = fields.map(field => parse_declaration(field))
   block_size = flash.chip.block_size
   flash.create(record, declared) catch CreateError(reason) {
@@ -36,20 +71,55 @@ fn parse_declaration(text: Str) -> Declaration {
 }
 
 pub fn get(flash: Store, record: Str, field: Str) -> Text {
+  claim succeeds == (value_of(flash, record, field) is not none)
+  claim if succeeds {
+    kind_of(flash, record, field) is some(kind)
+      and value_of(flash, record, field) is some(value)
+      and result == kind.format(value)
+  }
+
   place = locate(flash, record, field)
   place.kind.format(flash.value(place.block, place.index))
 }
 
 pub fn set(edit flash: Store, record: Str, field: Str, text: Str) {
+  spec wanted = if kind_of(old flash, record, field) is some(kind) {
+    kind.parse(text)
+  } else {
+    none
+  }
+
+  claim (fails Refused(_)) == (wanted is none)
+  claim value_of(flash, record, field)
+    == if succeeds { wanted } else { value_of(old flash, record, field) }
+  claim keeps_other_values(old flash, flash, record, field)
+  claim if fails Refused(_) { flash.chip == old flash.chip }
+
   place = locate(flash, record, field)
   value = place.kind.parse(text) else fail Refused {
     message: "{field} is a {place.kind.name}, so it takes {place.kind.expected}",
   }
 
-  _ = flash.set(place.block, place.index, value)
+  write(edit flash, record, field, place, value)
 }
 
 pub fn add(edit flash: Store, record: Str, field: Str, text: Str) {
+  spec before = value_of(old flash, record, field)
+  spec amount = Kind.counter.parse(text)
+  claim (fails Refused(_))
+    == not (kind_of(old flash, record, field) == Kind.counter
+      and before is some(count)
+      and amount is some(steps)
+      and count + steps <= 4_294_967_295)
+  claim if succeeds {
+    value_of(flash, record, field) is some(after) and after == (before else 0) + (amount else 0)
+  } else {
+    value_of(flash, record, field) == before
+  }
+
+  claim keeps_other_values(old flash, flash, record, field)
+  claim if fails Refused(_) { flash.chip == old flash.chip }
+
   place = locate(flash, record, field)
   if place.kind is not :counter {
     fail Refused { message: "{field} is a {place.kind.name}, and only a counter can be added to" }
@@ -59,6 +129,40 @@ pub fn add(edit flash: Store, record: Str, field: Str, text: Str) {
     else fail Refused { message: "the amount to add has to be {place.kind.expected}" }
   value = flash.value(place.block, place.index).checked_add(steps)
     else fail Refused { message: "{field} can't go above {place.kind.max}" }
+  write(edit flash, record, field, place, value)
+}
+
+fn write(edit flash: Store, record: Str, field: Str, place: Place, value: u32) {
+  proved require flash.find(record) == place.block
+    and flash.page(place.block).find_field(field) == place.index
+  claim value_of(flash, record, field)
+    == if succeeds { value } else { value_of(old flash, record, field) }
+  claim keeps_other_values(old flash, flash, record, field) by {
+    prove every other_record: Text {
+      every other_field: Text {
+        if other_record != record {
+          value_of(flash, other_record, other_field)
+            == value_of(old flash, other_record, other_field)
+        }
+      }
+    } by {
+      if other_record != record {
+        prove flash.find(other_record) == (old flash).find(other_record)
+      }
+    }
+
+    prove every other_field: Text {
+      if other_field != field {
+        value_of(flash, record, other_field) == value_of(old flash, record, other_field)
+      }
+    } by {
+      if flash.find(record) is some(now_at) {
+        prove flash.page(now_at).find_field(other_field)
+          == (old flash).page(place.block).find_field(other_field)
+      }
+    }
+  }
+
   _ = flash.set(place.block, place.index, value)
 }
 

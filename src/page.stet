@@ -201,6 +201,7 @@ pub proof fn erasing_only_tears(before: [u8], after: [u8], found: Page?) {
 
 pub fn Page.find_field(self, name: Str) -> Size? {
   claim if result is some(index) { index < @fields.size and @header.entries[index].name == name }
+  claim every i in 0..(result else @fields.size) { @header.entries[i].name != name }
 
   try @header.entries.find_where(entry => entry.name == name)
 }

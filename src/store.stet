@@ -136,6 +136,11 @@ pub fn Store.find(self, record: Str) -> Size? {
     not has_record(@pages, record)
   }
 
+  // There's only one such block.
+  claim every block, held in @pages {
+    if held is some(current) and current.header.record == record { result == block }
+  }
+
   try @pages.find_where(held => held is some(current) and current.header.record == record)
 }
 
@@ -204,6 +209,9 @@ pub fn Store.page(self, block: Size) -> read Page {
 
 // The value of the field at `index` in the record that's in `block`.
 pub fn Store.value(self, block: Size, index: Size) -> u32 {
+  require block < @pages.size and @pages[block] is some(current) and index < current.fields.size
+  claim never panics
+
   @page(block).fields[index].value(@chip.cells(block))
 }
 
