@@ -83,6 +83,7 @@ pub fn Chip.write(edit self, block: Size, at: Size, bytes: [u8]) fails PowerCut 
   claim only_wrote(old self, self, block, was_cut: fails)
   claim if succeeds { @cells(block)[at..at + bytes.size] == bytes }
   claim if fails { @cells(block)[at..at + bytes.size] != bytes }
+  claim @changes == old @changes + [:cells(block, at, @cells(block)[at..at + bytes.size])]
   claim every i in 0..bytes.size {
     is_between((old self).cells(block)[at + i], @cells(block)[at + i], bytes[i])
   }
@@ -109,6 +110,15 @@ pub fn Chip.erase(edit self, block: Size) fails PowerCut {
 
   claim @blocks[block].erases
     == (old @blocks)[block].erases + if (old @power).is_off() { 0 } else { 1 }
+
+  // The count is recorded first, so that a crash can't leave the file with an uncounted erase.
+  claim if (old @power).is_off() {
+    self == old self
+  } else {
+    @changes
+      == old @changes
+        + [:erase_began(block, @blocks[block].erases), :cells(block, 0, @cells(block))]
+  }
 
   if @power.is_off() { fail PowerCut {} }
   @blocks[block].erases += 1

@@ -77,6 +77,15 @@ pub fn Image.read_chip(self) -> Chip {
 }
 
 pub fn Image.save(self, changes: [Change]) {
+  // Nothing is written until all before it is on the disk, and every change is when it returns.
+  claim before io.File.write_at(_, _, _) {
+    io.File.sync.calls.size == io.File.write_at.calls.size and io.File.sync never failed
+  }
+
+  claim if succeeds {
+    io.File.sync.calls.size == 1 + changes.size and io.File.sync never failed
+  }
+
   @overwrite(saving_at, [1])
   for change in changes {
     match change {

@@ -26,6 +26,49 @@ test "the file follows the chip, even through a power cut" {
   expect load("chip").blocks.map(block => block.erases) == [1, 3]
 }
 
+type Step = write(at: u8, bytes: List<u8>) | erase
+
+test "the file follows any writes, erases and cuts" (steps: List<(Bool, Step, u8?)>, seed: Int) {
+  create("chip", 2, 64)
+  opened = open_to_edit("chip")
+  var flash = opened.read_chip()
+  for (is_second, step, cut_after) in steps {
+    block = if is_second { 1 } else { 0 }
+    flash.power = if cut_after is some(flips) { Power.cut_after(flips, seed) } else { :steady }
+    match step {
+      :write(start, bytes) => {
+        at = Int(start) % 64
+        cleared =
+          List.filled_by(min(bytes.size, 64 - at), i => flash.cells(block)[at + i] & bytes[i])
+        flash.write(block, at, cleared) catch PowerCut(_) {}
+      }
+      :erase => flash.erase(block) catch PowerCut(_) {}
+    }
+
+    opened.save(flash.take_changes())
+    expect opened.read_chip().blocks == flash.blocks
+  }
+}
+
+test "a crash while an erase is saved never leaves it uncounted" {
+  create("chip", 2, 64)
+  {
+    opened = open_to_edit("chip")
+    var flash = opened.read_chip()
+    flash.erase(0)
+    flash.write(0, 0, List.filled(64, 0))
+    opened.save(flash.take_changes())
+
+    flash.erase(0)
+    Disk.power_loss_after = each(0..8)
+    opened.save(flash.take_changes()) catch io.Error(_) {}
+  }
+
+  Disk.restart(each(0..10))
+  block = load("chip").blocks[0]
+  expect block.erases == 2 or block == Block { cells: List.filled(64, 0), erases: 1 }
+}
+
 test "a write that a failed sync lost is made durable before the next edit" {
   create("chip", 2, 64)
   Disk.syncs_before_failure = 1

@@ -16,6 +16,9 @@ import ./store { Damaged, Store }
 // The rules about when a block may be erased are on `install`, so nothing else may erase one.
 claim never uses Chip.erase except [Store.install]
 
+// An image is only edited through a store, and saved by one function.
+claim never uses image.open_to_edit except [edit_store]
+
 // Keeps records on a simulated flash chip, and erases only when it must.
 type Command =
   // make the image of a blank chip
@@ -80,6 +83,9 @@ fn edit_store(
   supply: Supply,
   change: fn(edit Store) fails Refused | PowerCut | CutAtLine,
 ) {
+  // It only succeeds once it has saved the chip's changes.
+  claim if succeeds { image.Image.save returned _ }
+
   opened = image.open_to_edit(path)
   var flash = Store.mount(opened.read_chip())
   if supply.cut_after is some(flips) { flash.set_power(Power.cut_after(flips, supply.seed)) }
