@@ -18,6 +18,9 @@ pub data Area { at: Offset, end: Offset, width: Width } where at <= end
 pub fn Area.slots(self) -> Size {
   claim (result + 7) / 8 + result * @width <= @end - @at
 
+  // One more wouldn't fit, so no erase is caused by room that's wasted.
+  claim (result + 8) / 8 + (result + 1) * @width > @end - @at
+
   8 * (@end - @at) / (8 * @width + 1)
 }
 

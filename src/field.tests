@@ -19,6 +19,12 @@ test "small steps go in the tally, and jumps and resets in patch slots" {
   expect set_steps(edit chip, 33) == (36, 2)
 }
 
+test "a rise of 33 is the largest that goes in the tally" {
+  var chip = Chip.blank(1, 64)
+  expect set_steps(edit chip, 134) == (0, 1)
+  expect set_steps(edit chip, 167) == (33, 1)
+}
+
 test "a counter uses all of its room before it gives up" {
   var chip = Chip.blank(1, 64)
   expect set_steps(edit chip, 0xffff_ffff) == (0, 1)

@@ -12,3 +12,5 @@ test is_name {
   "two words"   => false
   "steps:flag"  => false
 }
+
+expect is_name("n".repeat(255)) and not is_name("n".repeat(256))

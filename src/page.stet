@@ -230,6 +230,7 @@ pub fn Page.update(self, edit chip: Chip, block: Size, index: Size, value: u32) 
   claim only_wrote(old chip, chip, block, was_cut: fails)
   claim if succeeds and @fields[index].has_room_for(before, value) { result }
   claim if succeeds and not result { chip == old chip }
+  claim if value == @fields[index].value(before) { succeeds and result and chip == old chip }
 
   @fields[index].update(edit chip, block, value)
 }

@@ -259,6 +259,9 @@ pub fn Store.set(edit self, block: Size, index: Size, value: u32) -> Size fails 
   // Only a failing supply can stop it.
   claim if old @chip.power is :steady { succeeds }
 
+  // Setting a field to the value that it has flips no bits.
+  claim if value == (old self).value(block, index) { succeeds and @chip == old @chip }
+
   // An update that fits in its field's room is made there.
   claim if was.fields[index].has_room_for((old @chip).cells(block), value) {
     now_at == block and Chip.erase never called
@@ -347,6 +350,13 @@ fn Store.choose_spare(self, image: [u8]) -> Size {
   claim result < @pages.size and @pages[result] is none
   claim can_become(@chip.cells(result), image) or every block, held in @pages {
     held is not none or not can_become(@chip.cells(block), image)
+  }
+
+  claim every block, held in @pages {
+    if held is none
+        and can_become(@chip.cells(block), image) == can_become(@chip.cells(result), image) {
+      @chip.blocks[result].erases <= @chip.blocks[block].erases
+    }
   }
 
   var spares = List<Size>()

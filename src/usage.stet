@@ -22,6 +22,11 @@ pub fn observe(field: Field, cells: [u8], overflowed: Bool) -> Usage {
 pub fn is_full(field: Field, cells: [u8]) -> Bool {
   require field.end <= cells.size
 
+  // The claims about priority rest on this, so it's also stated in terms of the marks.
+  claim result == every area in [field.tally(), field.patches()] {
+    area.slots() == 0 or area.is_marked(cells, area.slots() - 1)
+  }
+
   field.tally().used(cells) == field.tally().slots()
     and field.patches().used(cells) == field.patches().slots()
 }
