@@ -14,6 +14,9 @@ import ./seal
 // Of the pages that have the same record's name, the one with the highest generation is current.
 pub data Header { record: Name, generation: Size, entries: List<Entry> }
 
+// No chip lasts for this many rewrites, and no higher generation can be read.
+pub const last_generation = 1 << 56
+
 pub type AreaSize = Int where 0 <= it <= 0xffff
 
 // The fields' rooms follow the header in this order. Their sizes are in bytes.

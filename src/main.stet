@@ -81,7 +81,7 @@ fn read_store(path: Path) -> Store { Store.mount(image.load(path)) }
 fn edit_store(
   path: Path,
   supply: Supply,
-  change: fn(edit Store) fails Refused | PowerCut | CutAtLine,
+  change: fn(edit Store) fails Refused | PowerCut | CutAtLine | Damaged,
 ) {
   // It only succeeds once it has saved the chip's changes.
   claim if succeeds { image.Image.save returned _ }
@@ -93,7 +93,7 @@ fn edit_store(
   change(edit flash) catch failure {
     // After a power cut the image keeps the half-finished work, as a chip would. After a refusal it
     // keeps nothing, so a script with a mistake can be mended and run again.
-    if failure is not Refused(_) { opened.save(flash.take_changes()) }
+    if failure is PowerCut(_) | CutAtLine(_) { opened.save(flash.take_changes()) }
     fail failure
   }
 

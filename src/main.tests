@@ -3,6 +3,7 @@ import server/scenarios {
   CommandResult, check_all_or_nothing, check_concurrent, read_file_bytes, run_command,
   start_command, write_file,
 }
+import ./header
 
 // Runs a command that has to succeed, and returns what it prints.
 fn ok(arguments: Str, input: Str = "") -> Text {
@@ -78,6 +79,21 @@ test "a file that can't be used is reported" with scenarios {
     write_file("x", damaged)
     expect run_command("get x face steps")
       == failure(2, "block 0 is damaged, and not by a power cut")
+  })
+}
+
+test "a forged page at the last generation isn't replaced by one that can't be read"
+    with scenarios {
+  with_watch(() => {
+    var forged = read_file_bytes("w") else panic("it exists")
+    var first = header.read(forged[33..110]) else panic("block 0 has the record")
+    first.generation = header.last_generation
+    forged[33..33 + first.size()].copy_from(first.sealed())
+    write_file("w", forged)
+
+    expect run_command("run w", "set face accent 000001\nset face accent 000002")
+      == failure(2, "block 0 is damaged, and not by a power cut")
+    expect read_file_bytes("w") == forged
   })
 }
 

@@ -3,18 +3,19 @@
 import ./commands { Refused }
 import ./name { Name }
 import ./power { PowerCut }
-import ./store { Store }
+import ./store { Damaged, Store }
 
 // The lines before this one have been carried out.
 pub data CutAtLine { line_number: Int }
 
-pub fn run(edit flash: Store, script: [u8]) fails Refused | CutAtLine {
+pub fn run(edit flash: Store, script: [u8]) fails Refused | CutAtLine | Damaged {
   for index, line in script.lines() {
     line_number = index + 1
     run_line(edit flash, line) catch failure {
       match failure {
         Refused(refused) => fail Refused { message: "line {line_number}: {refused.message}" }
         PowerCut(_) => fail CutAtLine { line_number }
+        Damaged(damaged) => fail damaged
       }
     }
   }

@@ -6,6 +6,7 @@
 import ./bits { can_become, erased_byte }
 import ./census { are_newest, are_readable, has_record, page_in, pages_in }
 import ./chip { Change, Chip, counts_its_erases, differ_only_in }
+import ./header { last_generation }
 import ./name { Name }
 import ./page { Declaration, Page, holds }
 import ./power { Power, PowerCut }
@@ -216,7 +217,7 @@ pub fn Store.value(self, block: Size, index: Size) -> u32 {
 }
 
 // Sets that field, and returns the block that the record is in afterward.
-pub fn Store.set(edit self, block: Size, index: Size, value: u32) -> Size fails PowerCut {
+pub fn Store.set(edit self, block: Size, index: Size, value: u32) -> Size fails PowerCut | Damaged {
   require block < @pages.size and @pages[block] is not none
   spec was = (old self).page(block)
   spec now_at = if succeeds { result } else { block }
@@ -256,8 +257,11 @@ pub fn Store.set(edit self, block: Size, index: Size, value: u32) -> Size fails 
 
   claim @chip.blocks[block].erases == (old @chip).blocks[block].erases
 
-  // Only a failing supply can stop it.
-  claim if old @chip.power is :steady { succeeds }
+  // Only a failing supply can stop it, or a forged page that can't have a successor.
+  claim if old @chip.power is :steady { never fails PowerCut(_) }
+  claim if fails Damaged(_) {
+    was.header.generation == last_generation and @chip == old @chip
+  }
 
   // Setting a field to the value that it has flips no bits.
   claim if value == (old self).value(block, index) { succeeds and @chip == old @chip }
@@ -270,6 +274,7 @@ pub fn Store.set(edit self, block: Size, index: Size, value: u32) -> Size fails 
   current = @pages[block] else never
   if current.update(edit @chip, block, index, value) { return block }
 
+  if current.header.generation == last_generation { fail Damaged { block } }
   @install(current.successor(@chip.cells(block), index, value), replaces: block)
 }
 
