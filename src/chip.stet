@@ -5,6 +5,9 @@ import ./power { Power, PowerCut }
 // A page describes its own parts with 16-bit sizes, which is what limits a block.
 pub type BlockSize = Int where 64 <= it <= 65_536
 
+// With the largest blocks, that's a chip of 2 gigabits.
+pub const max_blocks = 4096
+
 pub data Block { cells: List<u8>, erases: Int = 0 }
 
 pub fn Block.blank(size: BlockSize) -> Block { Block { cells: List.filled(size, erased_byte) } }

@@ -10,11 +10,10 @@
 // machine leaves the file as some simulated power cut would have.
 import io
 import ./bits
-import ./chip { Block, BlockSize, Change, Chip }
+import ./chip { Block, BlockSize, Change, Chip, max_blocks }
 
-// A store needs a block and a spare. With the largest blocks, the upper limit is a chip of 2
-// gigabits.
-pub type BlockCount = Int where 2 <= it <= 4096
+// A store needs a block and a spare.
+pub type BlockCount = Int where 2 <= it <= max_blocks
 
 pub data NotAnImage {}
 

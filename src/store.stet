@@ -5,7 +5,7 @@
 // behind, and is only erased when a later rewrite needs its block.
 import ./bits { can_become, erased_byte }
 import ./census { are_newest, are_readable, has_record, page_in, pages_in }
-import ./chip { Change, Chip, counts_its_erases, differ_only_in }
+import ./chip { Change, Chip, counts_its_erases, differ_only_in, max_blocks }
 import ./header { last_generation }
 import ./name { Name }
 import ./page { Declaration, Page, holds }
@@ -13,7 +13,7 @@ import ./power { Power, PowerCut }
 
 // `pages` has each block's current page, or none for a spare.
 pub type Store { pub readonly chip: Chip, pub readonly pages: List<Page?> }
-  claim @pages.size == @chip.blocks.size
+  claim @pages.size == @chip.blocks.size <= max_blocks
   claim every held in @pages {
     if held is some(current) { current.size == @chip.block_size }
   }
@@ -44,17 +44,27 @@ pub type CreateError =
 
 // Finds each record's current page. Recovering from a power cut takes nothing more, and no writes.
 pub fn Store.mount(take chip: Chip) -> Store fails Damaged {
-  require chip.blocks.size > 0
+  require 0 < chip.blocks.size <= max_blocks
   spec whole = pages_in((old chip).blocks)
+  claim terminates
+  claim never panics
   claim if succeeds { result.chip == old chip }
+
+  // It takes each record's whole page with the highest generation.
   claim if succeeds {
     are_readable(result.chip.blocks) and are_newest(result.pages, whole)
   }
 
+  // It accepts every chip that has such pages and a spare, and no damaged block.
   claim every current: List<Page?> {
     if are_readable((old chip).blocks) and are_newest(current, whole) and current.has(none) {
       succeeds
     }
+  }
+
+  // So it finds the pages of any store that was running on these cells.
+  claim every running: Store {
+    if running.chip.blocks == (old chip).blocks { succeeds and result.pages == running.pages }
   }
 
   var pages = List<Page?>(), newest = Map<Text, (Size, Size)>(), seen = Set<(Text, Size)>()
@@ -120,9 +130,14 @@ pub fn Store.mount(take chip: Chip) -> Store fails Damaged {
 // claimed below of a store after a cut is also true of what the next command reads.
 pub proof fn Store.survives_a_restart(self, chip: Chip) {
   require chip.blocks == @chip.blocks
-  claim Store.mount(chip).pages == @pages and Store.mount(chip).chip.blocks == @chip.blocks
-
-  census.newest_are_unique(Store.mount(chip).pages, @pages, pages_in(chip.blocks))
+  claim Store.mount(chip).pages == @pages
+  claim every block, held in @pages {
+    if held is some(current) {
+      every index in 0..current.fields.size {
+        Store.mount(chip).value(block, index) == @value(block, index)
+      }
+    }
+  }
 }
 
 pub fn Store.set_power(edit self, power: Power) { @chip.power = power }
