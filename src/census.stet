@@ -97,12 +97,6 @@ pub proof fn a_later_page_takes_over(
   require are_newest(current, found), block < current.size and current[block] is none
   require may_install(current, fresh, replaces)
   claim are_newest(after_install(current, block, fresh, replaces), found.with_item_at(block, fresh))
-
-  after = after_install(current, block, fresh, replaces)
-  prove after[block] == fresh
-  prove every held in found {
-    if held is some(page) { has_record(after, page.header.record) }
-  }
 }
 
 // Nothing depends on what a spare holds.

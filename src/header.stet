@@ -65,11 +65,6 @@ proof fn next_entry(entries: [Entry], at: Int) {
     entries[at..].flat_map(entry_bytes)
       == entry_bytes(entries[at]) + entries[at + 1..].flat_map(entry_bytes)
   }
-
-  if 0 <= at < entries.size {
-    prove entries[at..] == [entries[at]] + entries[at + 1..]
-    flat_map_join([entries[at]], entries[at + 1..], entry_bytes)
-  }
 }
 
 spec fn name_bytes(name: Str) -> List<u8> { [u8(name.size % 256)] + name.bytes }

@@ -47,7 +47,6 @@ pub fn Page.of(take header: Header, size: BlockSize) -> Page fails Malformed {
   var fields = List<Field>(), at = header_size
   for i, entry in header.entries {
     invariant fields.size == i and header_size <= at
-    invariant every field in fields { header_size <= field.at and field.end <= at }
     invariant at == start_of(fields, i, header_size)
     invariant every j in 0..i {
       is_possible(header.entries[j])
@@ -222,6 +221,7 @@ pub fn Page.update(self, edit chip: Chip, block: Size, index: Size, value: u32) 
   }
 
   claim if holds(before, self) { holds(chip.cells(block), self) } by {
+    // An edit never touches the header.
     prove chip.cells(block)[..@header_size] == before[..@header_size]
     @lasts_while_its_header_does(before, chip.cells(block))
   }

@@ -317,6 +317,8 @@ fn Store.install(edit self, fresh: Page, replaces: Size?) -> Size fails PowerCut
 
   image = fresh.image()
   block = @choose_spare(image)
+
+  // If the power fails, only this spare has changed. If it lasts, the fresh page takes over.
   spec found = pages_in(@chip.blocks)
   proof census.a_spare_may_be_torn(@pages, found, block)
   proof census.a_later_page_takes_over(@pages, found, block, fresh, replaces)
