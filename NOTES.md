@@ -37,3 +37,6 @@
 - Runs on the same image take turns.
 - The simulated cells don't decay, so there's no checksum. A header that no power cut could have
   left makes the image unusable, with exit code 2. Other damage reads as edits or as a torn page.
+- Two whole pages with the same record and generation are such damage, even if a later one exists.
+- A page at generation 2^56 can be read and edited in place. An update that would rewrite it exits
+  with 2, and saves nothing.

@@ -47,27 +47,49 @@ The exit code is 0 when the work is saved, 1 for a request that's refused, 2 for
 or a file that can't be used, and 3 for a power cut.
 
 ## What's proved
+These are about the simulated chip, where a cut leaves each bit as it was or as it was going to be.
+They hold after any number of cuts.
+
 - No write needs a zero to become a one.
 - An update that finishes gives its field the new value, and one that the power interrupts leaves
-  the old value. The record's other fields keep theirs, and other records aren't touched. This is
-  about the page that the store holds as current. Finding that page after a restart is only tested.
-- A page header that an interrupted write or erase left with extra ones is never taken for whole.
-- A field that used up its room never loses any in the next layout. It gains at least a slot's
-  worth, unless every field with room left is already within that much of its minimum.
-- An update that fits in a blank slot or in its counter's tally erases nothing. A block is erased
-  only if no spare can take the new page as it is, and never while it holds a current page.
-- An erase adds one to its block's count once it has begun, and a write adds nothing.
+  the old value. Every other field of every record keeps its own. `set`, `add` and `get` are proved
+  to do this for the record and field that they name.
+- That's also what is read once the power is back. However an update or a create ends, the cells
+  that it leaves can be mounted, and give the same pages and values that the store held.
+- Mounting takes each record's whole page with the highest generation. It writes nothing, and no
+  bytes in the cells can make it panic.
+- A page that's written in full reads back, header and all. One whose header an interrupted write or
+  erase left with extra ones is never taken for whole.
+- A record that moves keeps its name and its fields' names, kinds and values. Its generation rises
+  by one, and its old block becomes a spare.
+- In that new page, a field that used up its room has lost none. It gains at least a slot's worth,
+  unless every field with room left is already within that much of its minimum.
+- A new record has the declared fields, all at zero, and a create that's cut leaves no record.
+- A valid request is carried out unless the power fails, and one that's refused flips no bits. The
+  one exception is a forged page that's at the last generation, which can't be rewritten.
+- An update that fits in a blank slot or in its counter's tally erases nothing, and any other
+  erases at most once. A block is erased only if no spare can take the new page as it is, and never
+  while it holds a current page. The least worn spare is taken, of those that need no erase if any.
+- An erase adds one to its block's count once it has begun, and nothing else changes a count.
+- A command that edits only succeeds after a save, which syncs each change before the next.
 
 ## What's only tested
-- Values and erase counts after a restart: with a cut at every bit of edits, erases and rewrites,
-  and against a plain model through thousands of random cuts.
-- That a header reads back, that the rest of a layout follows the use, and that wear is spread.
-- The commands and the image file, including kills, power losses and disk failures of the real
-  machine, and several runs at once.
+The proofs stop at the chip in memory, and at values as numbers.
 
-That a layout exactly fills its page, and that a store has a spare, are checked at run time.
+- That the image file holds the chip's cells and erase counts, and so that a saved update is never
+  lost. The tests include kills, power losses and disk failures of the real machine, and several
+  runs at once.
+- The command line, scripts, exit codes, what `show` and `layout` print, and turning text into
+  values and declarations and back.
+- That the bytes are in the format that saved images have, that the rest of a layout follows the
+  use, and that wear is spread over time.
+
+## What's checked at run time
+That a new layout exactly fills its page, and the ranges of indexes and numbers. A failed check
+stops the command before it saves anything. The proofs about an edit cover those that aren't stopped.
 
 ## How it's built
 src/store.stet is the place to start. It rests on page.stet, field.stet and area.stet for edits in
 place, layout.stet and usage.stet for resizing, and header.stet and seal.stet for a page's header.
 chip.stet and power.stet are the simulated flash, and image.stet keeps it in a file.
+census.stet defines the terms of the claims about a restart.
