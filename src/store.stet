@@ -308,6 +308,9 @@ fn Store.install(edit self, fresh: Page, replaces: Size?) -> Size fails PowerCut
       and every field in fresh.fields { field.value(@chip.cells(result)) == field.base }
   }
 
+  // It takes the spare that was chosen for its wear.
+  claim if succeeds { Store.choose_spare returned result }
+
   // A block is erased only if no spare can take the page as it is.
   claim before Chip.erase(chip, _) {
     every block, held in old @pages {
