@@ -243,6 +243,18 @@ test "whatever fails, an image or a record is made whole or not at all" with sce
   })
 }
 
+test "a record is kept though its image's format stopped before syncing the folder" with scenarios {
+  scenarios.run(main, autostart: false, () => {
+    scenarios.set_disk_fault(:error_after(1))
+    expect run_command("format w --blocks 2 --block-size 64").exit_code == 2
+    scenarios.set_disk_fault(:ok)
+
+    _ = ok("create w face dark:flag")
+    scenarios.main_host().edit_disk(disk => disk.restart(0))
+    expect ok("get w face dark") == "off\n"
+  })
+}
+
 table Concurrent | arguments: Str {
   add            | "add w face steps 2"
   rewrite        | "set w face accent ff8800"
