@@ -1,4 +1,5 @@
 // These tests run the real main on a simulated machine.
+import file_details
 import server/scenarios {
   CommandResult, check_all_or_nothing, check_concurrent, read_file_bytes, run_command,
   start_command, write_file,
@@ -252,6 +253,50 @@ test "a record is kept though its image's format stopped before syncing the fold
     _ = ok("create w face dark:flag")
     scenarios.main_host().edit_disk(disk => disk.restart(0))
     expect ok("get w face dark") == "off\n"
+  })
+}
+
+// Between them, these make an image and a record, and then patch, rewrite, erase and cut the power.
+const history: List<Text> = [
+  "format w --blocks 2 --block-size 64",
+  "create w face steps:counter accent:color",
+  "run w",
+  "run w --cut-after 200",
+]
+
+test "what a command reports as saved lasts, wherever the one before it stopped" with scenarios {
+  stopped = each(0..history.size)
+  (operation, is_sync) = (each(0..20), each(false, true))
+  image_name = each("w", "links/w")
+  colors = List.filled_by(4, i => "set face accent 00000{i + 1}\n").join("")
+  scenarios.run(main, autostart: false, () => {
+    machine = scenarios.main_host()
+    machine.run_function(() => {
+      io.make_folders("links")
+      file_details.make_symlink("../w", at: "links/w")
+    })
+
+    for command in history[..stopped] { _ = ok(command, colors) }
+    machine.edit_disk(disk => {
+      if is_sync {
+        disk.syncs_before_failure = operation
+      } else {
+        disk.failing_changes = [operation]
+      }
+    })
+
+    _ = run_command(history[stopped], colors)
+    machine.edit_disk(disk => {
+      disk.syncs_before_failure = none
+      disk.failing_changes = []
+    })
+
+    if read_file_bytes("w") is none { _ = ok(history[0]) }
+    has_record = ok("show w").starts_with("face")
+    _ = ok(if has_record { "add {image_name} face steps" } else { "create {image_name} a b:flag" })
+    saved = ok("show w")
+    machine.edit_disk(disk => disk.restart(0))
+    expect ok("show w") == saved
   })
 }
 
