@@ -8,6 +8,7 @@
 //
 // Numbers are little-endian. Each change is synced before the next is made, so a crash of this
 // machine leaves the file as some simulated power cut would have.
+import file_details
 import io
 import ./bits
 import ./chip { Block, BlockSize, Change, Chip, max_blocks }
@@ -45,6 +46,9 @@ pub fn open_to_edit(path: Path) -> Image {
   file.lock()
   opened = Image.of(file)
   if opened.read(saving_at, 1) != [0] { opened.make_durable() }
+
+  // Whoever gave the file its name may have stopped before that was on the disk.
+  io.sync_parent(file_details.resolve_link(path))
   opened
 }
 

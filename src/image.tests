@@ -71,8 +71,12 @@ test "a crash while an erase is saved never leaves it uncounted" {
 
 test "a write that a failed sync lost is made durable before the next edit" {
   create("chip", 2, 64)
-  Disk.syncs_before_failure = 1
-  expect open_to_edit("chip").save([:cells(0, 0, [0])]) fails io.Error { .. }
+  {
+    opened = open_to_edit("chip")
+    Disk.syncs_before_failure = 1
+    expect opened.save([:cells(0, 0, [0])]) fails io.Error { .. }
+  }
+
   expect Disk.has_lost_writes()
 
   Disk.syncs_before_failure = none
