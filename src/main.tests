@@ -98,6 +98,32 @@ test "a forged page at the last generation isn't replaced by one that can't be r
   })
 }
 
+// The Gray code of 2^56, the highest erase count that an image can hold.
+const last_count_code: u64 = 3 << 55
+
+test "an erase count at its limit isn't replaced by one that can't be read" with scenarios {
+  with_watch(() => {
+    for color in 1..=3 { _ = ok("set w face accent 00000{color}") }
+    var forged = read_file_bytes("w") else panic("it exists")
+    forged.store_le64(17, last_count_code)
+    write_file("w", forged)
+
+    expect run_command("run w", "add face steps\nset face accent 000004")
+      == failure(2, "block 0's erase count can't go any higher")
+    expect read_file_bytes("w") == forged
+  })
+}
+
+test "show adds up erase counts of any size" with scenarios {
+  with_watch(() => {
+    _ = ok("format x --blocks 128 --block-size 64")
+    var forged = read_file_bytes("x") else panic("it exists")
+    for block in 0..128 { forged.store_le64(17 + 8 * block, last_count_code) }
+    write_file("x", forged)
+    expect ok("show x").starts_with("erases: 9223372036854775808 (72057594037927936 ")
+  })
+}
+
 test "show prints the values and the erase counts" with scenarios {
   with_watch(() => {
     for color in 1..=6 { _ = ok("set w face accent 00000{color}") }
