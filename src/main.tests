@@ -4,6 +4,7 @@ import server/scenarios {
   CommandResult, check_all_or_nothing, check_concurrent, read_file_bytes, run_command,
   start_command, write_file,
 }
+import ./chip
 import ./header
 
 // Runs a command that has to succeed, and returns what it prints.
@@ -83,13 +84,17 @@ test "a file that can't be used is reported" with scenarios {
   })
 }
 
+fn set_generation(edit block: [u8], generation: Size) {
+  var forged = header.read(block) else panic("the block has a page")
+  forged.generation = generation
+  block[..forged.size()].copy_from(forged.sealed())
+}
+
 test "a forged page at the last generation isn't replaced by one that can't be read"
     with scenarios {
   with_watch(() => {
     var forged = read_file_bytes("w") else panic("it exists")
-    var first = header.read(forged[33..110]) else panic("block 0 has the record")
-    first.generation = header.last_generation
-    forged[33..33 + first.size()].copy_from(first.sealed())
+    set_generation(edit forged[33..110], header.last_generation)
     write_file("w", forged)
 
     expect run_command("run w", "set face accent 000001\nset face accent 000002")
@@ -121,6 +126,40 @@ test "show adds up erase counts of any size" with scenarios {
     for block in 0..128 { forged.store_le64(17 + 8 * block, last_count_code) }
     write_file("x", forged)
     expect ok("show x").starts_with("erases: 9223372036854775808 (72057594037927936 ")
+  })
+}
+
+// An image can hold any of these, though no real use comes near the large ones.
+const edges: List<Size> = [0, 0xff, 0xffff, 0xffff_ffff, (1 << 56) - 1, 1 << 56]
+
+test "whatever numbers an image holds, it stays readable and nothing crashes" with scenarios {
+  (erases, generation, blocks) = (each(edges), each(edges), each(2, chip.max_blocks))
+  scenarios.run(main, autostart: false, () => {
+    _ = ok("format w --blocks {blocks} --block-size 77")
+    _ = ok("create w face steps:counter dark:flag accent:color")
+    var forged = read_file_bytes("w") else panic("it exists")
+    for block in 0..blocks {
+      forged.store_le64(17 + 8 * block, u64(erases ^ (erases >> 1)))
+    }
+
+    set_generation(edit forged[17 + 8 * blocks..][..77], generation)
+    write_file("w", forged)
+
+    var saved = "#000000"
+    for color in ["#000001", "#000002", "#000003", "#000004"] {
+      before = read_file_bytes("w")
+      outcome = run_command("set w face accent {color}")
+      if outcome.exit_code == 0 {
+        saved = color
+      } else {
+        expect outcome.exit_code == 2 and read_file_bytes("w") == before
+        expect max(erases, generation) >= (1 << 56) - 1
+      }
+
+      expect ok("show w").contains("accent {saved}\n")
+    }
+
+    _ = ok("layout w")
   })
 }
 
