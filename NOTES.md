@@ -40,3 +40,4 @@
 - Two whole pages with the same record and generation are such damage, even if a later one exists.
 - A page at generation 2^56 can be read and edited in place. An update that would rewrite it exits
   with 2, and saves nothing.
+- An erase count stops at 2^56 too. A command that would pass that exits with 2, and saves nothing.

@@ -18,6 +18,9 @@ pub type BlockCount = Int where 2 <= it <= max_blocks
 
 pub data NotAnImage {}
 
+// A block has been erased more often than an image can say. Only a forged count gets that far.
+pub data CountTooHigh { block: Size }
+
 const magic = "flashrec"
 const saving_at = 16
 const counts_at = 17
@@ -87,6 +90,13 @@ pub fn Image.save(self, changes: [Change]) {
 
   claim if succeeds {
     io.File.sync.calls.size == 1 + changes.size and io.File.sync never failed
+  }
+
+  // A count that `read_chip` would refuse stops the save before anything is written.
+  for change in changes {
+    if change is :erase_began(block, erases) and Size.of(erases) is none {
+      fail CountTooHigh { block }
+    }
   }
 
   @overwrite(saving_at, [1])

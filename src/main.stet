@@ -6,7 +6,7 @@ import io
 import system
 import ./chip { BlockSize, Chip }
 import ./commands { Refused }
-import ./image { BlockCount, NotAnImage }
+import ./image { BlockCount, CountTooHigh, NotAnImage }
 import ./name { Name }
 import ./power { Power, PowerCut }
 import ./report
@@ -111,6 +111,7 @@ fn main() -> u8 {
       Refused(refused) => report_error(1, refused.message)
       io.Error(reason) => report_error(2, "{reason}")
       NotAnImage(_) => report_error(2, "that file isn't a flash image")
+      CountTooHigh(worn) => report_error(2, "block {worn.block}'s erase count can't go any higher")
       Damaged(damaged) =>
         report_error(2, "block {damaged.block} is damaged, and not by a power cut")
       PowerCut(_) => report_error(3, "the power was cut")

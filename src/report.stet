@@ -14,7 +14,8 @@ pub fn values_and_erases(flash: Store) -> Text {
   }
 
   counts = flash.chip.blocks.map(block => block.erases)
-  text + "erases: {counts.sum()} ({counts.map(count => "{count}").join(" ")})\n"
+  total = counts.sum(count => i128(count))
+  text + "erases: {total} ({counts.map(count => "{count}").join(" ")})\n"
 }
 
 // Where each record is, and how much of each field's room is used.
