@@ -56,7 +56,7 @@ fn run(command: Command) {
     :create(file, record, fields, supply) => edit_store(file.path(), supply, (edit flash) => {
       commands.create(edit flash, record, fields)
     })
-    :get(file, record, field) => Console.print(commands.get(read_store(file.path()), record, field))
+    :get(file, record, field) => print(commands.get(read_store(file.path()), record, field) + "\n")
     :set(file, record, field, value, supply) => edit_store(file.path(), supply, (edit flash) => {
       commands.set(edit flash, record, field, value)
     })

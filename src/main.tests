@@ -203,7 +203,7 @@ test "layout shows room moving to the field that used up its own" with scenarios
 
 test "a reader that goes away ends the tool quietly" with scenarios {
   with_watch(() => {
-    process = start_command("show w")
+    process = start_command(each("show w", "get w face steps"))
     process.close_output()
     expect process.wait_for_exit(1m) == 141 and process.stderr() == ""
   })
