@@ -250,6 +250,13 @@ test "a script's lines are carried out in order" with scenarios {
   })
 }
 
+test "a script's comment may be in Latin-1" with scenarios {
+  with_watch(() => {
+    expect run_command("run w", concat(["# caf", [0xe9], "\nadd face steps"])) == CommandResult {}
+    expect ok("get w face steps") == "1\n"
+  })
+}
+
 test "a script with a mistake changes nothing" with scenarios {
   with_watch(() => {
     before = read_file_bytes("w")
