@@ -22,8 +22,9 @@ pub fn run(edit flash: Store, script: [u8]) fails Refused | CutAtLine | Damaged 
 }
 
 fn run_line(edit flash: Store, line: [u8]) {
+  if line.trim_start().starts_with("#") { return }
   text = line.utf8() else fail Refused { message: "it isn't UTF-8" }
-  if text.is_blank() or text.trim_start().starts_with("#") { return }
+  if text.is_blank() { return }
 
   words = text.words().map(word => "{word}")
   match words {
