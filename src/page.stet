@@ -110,11 +110,17 @@ pub spec fn Page.is_new(self, record: Str, declared: [Declaration]) -> Bool {
     }
 }
 
+// A field with no patch slot would need a rewrite for each change that a tally can't hold.
+pub spec fn Page.has_a_slot_for_each_field(self) -> Bool {
+  every field in @fields { field.patches().slots() > 0 }
+}
+
 // A new record's page, in which every value is zero. Returns none if the record doesn't fit.
 pub fn Page.first(record: Name, declared: [Declaration], size: BlockSize) -> Page? {
   require declared.size > 0
   claim if result is some(page) { page.size == size and page.is_new(record, declared) }
   claim (result is not none) == fits(record, declared, size)
+  claim if result is some(page) { page.has_a_slot_for_each_field() }
 
   kinds = declared.map(field => field.kind)
   space = size - header.size_for(record, declared.map(field => field.name))
@@ -240,6 +246,7 @@ pub fn Page.successor(self, cells: [u8], index: Size, value: u32) -> Page {
   require cells.size == @size, index < @fields.size
   claim result.size == @size and result.carries_on(self, cells, index, value)
   claim result.gives_priority(self, cells, index)
+  claim result.has_a_slot_for_each_field()
 
   usages =
     List.filled_by(@fields.size, i => usage.observe(@fields[i], cells, overflowed: i == index))

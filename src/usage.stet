@@ -36,6 +36,9 @@ pub fn next_tally_size(field: Field, cells: [u8], room: Size) -> Size {
   require field.end <= cells.size, room >= field.kind.min_room
   claim result <= room
 
+  // However it was used, a counter keeps a byte of tally and the five bytes that a slot takes.
+  claim if field.kind is :counter { 1 <= result <= room - 5 } else { result == 0 }
+
   if field.kind is not :counter { return 0 }
 
   // When the tally or the slots are full, steps spill into the other. So this goes by where each
