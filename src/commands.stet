@@ -2,6 +2,7 @@
 import ./kind { Kind }
 import ./name { Name }
 import ./page { Declaration }
+import ./power { PowerCut }
 import ./store { CreateError, Store }
 
 // A request that can't be met. Nothing has been written for it.
@@ -41,8 +42,15 @@ pub fn create(edit flash: Store, record: Name, fields: [Text]) {
     }
   }
 
-  claim if succeeds { flash.find(record) is not none }
+  // It has each field that was given, and it's refused only by the parser or the store.
+  claim if succeeds {
+    flash.find(record) is some(block)
+      and flash.page(block).is_new(record, fields.map(field => parse_declaration(field)))
+  }
+
+  claim if fails Refused(_) { parse_declaration failed or Store.create failed }
   claim if fails Refused(_) { flash.chip == old flash.chip }
+  claim if old flash.chip.power is :steady { never fails PowerCut(_) }
 
   declared = fields.map(field => parse_declaration(field))
   block_size = flash.chip.block_size
@@ -94,6 +102,7 @@ pub fn set(edit flash: Store, record: Str, field: Str, text: Str) {
     == if succeeds { wanted } else { value_of(old flash, record, field) }
   claim keeps_other_values(old flash, flash, record, field)
   claim if fails Refused(_) { flash.chip == old flash.chip }
+  claim if old flash.chip.power is :steady { never fails PowerCut(_) }
 
   place = locate(flash, record, field)
   value = place.kind.parse(text) else fail Refused {
@@ -119,6 +128,7 @@ pub fn add(edit flash: Store, record: Str, field: Str, text: Str) {
 
   claim keeps_other_values(old flash, flash, record, field)
   claim if fails Refused(_) { flash.chip == old flash.chip }
+  claim if old flash.chip.power is :steady { never fails PowerCut(_) }
 
   place = locate(flash, record, field)
   if place.kind is not :counter {
