@@ -44,7 +44,7 @@ Twenty thousand color changes cost ten erases, and the color ends up with most o
 even in the middle of a write or an erase. `--seed` picks which of that operation's bits they are.
 
 The exit code is 0 when the work is saved, 1 for a request that's refused, 2 for a wrong command line
-or a file that can't be used, and 3 for a power cut.
+or a file that can't be used, standard output included, and 3 for a power cut.
 
 ## What's proved
 These are about the simulated chip, where a cut leaves each bit as it was or as it was going to be.
@@ -62,8 +62,9 @@ They hold after any number of cuts.
   erase left with extra ones is never taken for whole.
 - A record that moves keeps its name and its fields' names, kinds and values. Its generation rises
   by one, and its old block becomes a spare.
-- In that new page, a field that used up its room has lost none. It gains at least a slot's worth,
-  unless every field with room left is already within that much of its minimum.
+- In that new page, a field that used up its room has lost no bytes. It gains at least a slot's
+  worth, unless every field with room left ends up within that much of its minimum.
+- Every field of a new page has at least one patch slot.
 - A new record has the declared fields, all at zero, and a create that's cut leaves no record.
 - A valid request is carried out unless the power fails, and one that's refused flips no bits. The
   one exception is a forged page that's at the last generation, which can't be rewritten.
@@ -71,18 +72,19 @@ They hold after any number of cuts.
   erases at most once. A block is erased only if no spare can take the new page as it is, and never
   while it holds a current page. The least worn spare is taken, of those that need no erase if any.
 - An erase adds one to its block's count once it has begun, and nothing else changes a count.
-- A command that edits only succeeds after a save, which syncs each change before the next.
+- A command that edits only succeeds after a save, which syncs each change that it's given before
+  the next.
 
 ## What's only tested
 The proofs stop at the chip in memory, and at values as numbers.
 
 - That the image file holds the chip's cells and erase counts, and so that a saved update is never
-  lost. The tests include kills, power losses and disk failures of the real machine, and several
-  runs at once.
+  lost. The tests include kills, power losses and disk failures of the real machine, edits that
+  follow a command that failed, and several runs at once.
 - The command line, scripts, exit codes, what `show` and `layout` print, and turning text into
   values and declarations and back.
-- That the bytes are in the format that saved images have, that the rest of a layout follows the
-  use, and that wear is spread over time.
+- That the bytes are in the format that saved images have, that the rest of a layout and a
+  counter's split between tally and slots follow the use, and that wear is spread over time.
 
 ## What's checked at run time
 That a new layout exactly fills its page, and the ranges of indexes and numbers. A failed check
