@@ -51,6 +51,12 @@ pub fn Chip.cells(self, block: Size) -> [u8] {
   @blocks[block].cells
 }
 
+pub spec fn Chip.has_a_blank_block(self) -> Bool {
+  any block in @blocks {
+    every cell in block.cells { cell == erased_byte }
+  }
+}
+
 // Returns what has happened since the last call, in order.
 pub fn Chip.take_changes(edit self) -> List<Change> { replace(edit @changes, []) }
 

@@ -1,9 +1,11 @@
-// A page holds one record and fills one block: a header, and then each field's room.
+// A page holds one record and fills one block: a header, and then each field's room. A page with no
+// fields is a tombstone, which says that its record has been removed.
 import ./bits { can_become, erased_byte }
 import ./chip { BlockSize, Chip, differ_only_in, only_wrote }
 import ./field { Field }
 import ./header { Entry, Header, Malformed }
 import ./kind { Kind }
+import ./label { Label }
 import ./layout
 import ./name { Name }
 import ./power { PowerCut }
@@ -27,7 +29,7 @@ pub type Page {
     is_possible(entry) and is_placed(entry, @fields[i], start_of(@fields, i, @header_size))
   }
 
-  claim start_of(@fields, @fields.size, @header_size) == @size
+  claim @fields.is_empty() or start_of(@fields, @fields.size, @header_size) == @size
 
   // No two fields share a byte.
   claim every later in 0..@fields.size {
@@ -36,7 +38,8 @@ pub type Page {
 
 pub data Declaration { name: Name, kind: Kind }
 
-// Fails unless the header's entries are possible, and their rooms exactly fill the page.
+// Fails unless the header's entries are possible, and their rooms exactly fill the page. A
+// tombstone's header only has to fit.
 pub fn Page.of(take header: Header, size: BlockSize) -> Page fails Malformed {
   claim if succeeds { result.header == old header and result.size == size }
   claim every page: Page {
@@ -63,7 +66,7 @@ pub fn Page.of(take header: Header, size: BlockSize) -> Page fails Malformed {
     at = end
   }
 
-  if at != size { fail Malformed {} }
+  if at > size or (at < size and not fields.is_empty()) { fail Malformed {} }
   Page { header, fields, header_size, size }
 }
 
@@ -89,6 +92,8 @@ spec fn start_of(fields: [Field], index: Int, header_size: Int) -> Int {
 
 // The size of the smallest page that can hold such a record.
 pub fn size_needed(record: Name, declared: [Declaration]) -> Size {
+  claim fits(record, declared, result) and not fits(record, declared, result - 1)
+
   header.size_for(record, declared.map(field => field.name))
     + declared.sum(field => field.kind.min_room)
 }
@@ -100,14 +105,9 @@ pub spec fn fits(record: Str, declared: [Declaration], size: Int) -> Bool {
 
 // Whether this is a record's first page, with just the fields that were declared, and all at zero.
 pub spec fn Page.is_new(self, record: Str, declared: [Declaration]) -> Bool {
-  @header.record == record
-    and @header.generation == 0
-    and @fields.size == declared.size
-    and every i, field in declared {
-      @header.entries[i].name == field.name
-        and @fields[i].kind == field.kind
-        and @fields[i].base == 0
-    }
+  @header.record == record and @fields.size == declared.size and every i, field in declared {
+    @header.entries[i].name == field.name and @fields[i].kind == field.kind and @fields[i].base == 0
+  }
 }
 
 // A field with no patch slot would need a rewrite for each change that a tally can't hold.
@@ -116,9 +116,15 @@ pub spec fn Page.has_a_slot_for_each_field(self) -> Bool {
 }
 
 // A new record's page, in which every value is zero. Returns none if the record doesn't fit.
-pub fn Page.first(record: Name, declared: [Declaration], size: BlockSize) -> Page? {
+pub fn Page.first(
+  record: Name,
+  declared: [Declaration],
+  size: BlockSize,
+  generation: Size = 0,
+) -> Page? {
   require declared.size > 0
   claim if result is some(page) { page.size == size and page.is_new(record, declared) }
+  claim if result is some(page) { page.header.generation == generation }
   claim (result is not none) == fits(record, declared, size)
   claim if result is some(page) { page.has_a_slot_for_each_field() }
 
@@ -133,9 +139,23 @@ pub fn Page.first(record: Name, declared: [Declaration], size: BlockSize) -> Pag
     entries.push(Entry { name: declared[i].name, kind: kinds[i], base: 0, tally_size, patch_size })
   }
 
-  Page.of(Header { record, generation: 0, entries }, size) catch _ {
-    panic("a layout fills its page")
-  }
+  Page.of(Header { record, generation, entries }, size) catch _ { panic("a layout fills its page") }
+}
+
+pub fn Page.is_tombstone(self) -> Bool { @fields.is_empty() }
+
+pub fn Page.label(self) -> Label {
+  Label { record: @header.record, generation: @header.generation, is_tombstone: @is_tombstone() }
+}
+
+// The page that replaces this one when its record is removed.
+pub fn Page.tombstone(self) -> Page {
+  claim result.size == @size and result.is_tombstone()
+  claim result.header.record == @header.record
+  claim result.header.generation == @header.generation + 1
+
+  last = Header { record: @header.record, generation: @header.generation + 1, entries: [] }
+  Page.of(last, @size) catch _ { panic("a header is no larger without its fields") }
 }
 
 // Whether a block holds this page, with any edits. For none, whether it's blank or torn. A block

@@ -56,3 +56,12 @@ test "a successor carries every value over, and gives the field that ran out mor
   expect next.fields[2].patches().slots() > page.fields[2].patches().slots()
   expect next.fields[0].room() < page.fields[0].room()
 }
+
+test "a tombstone is the next generation's header, with no fields" {
+  tombstone = first_face(each(77, 65_536)).tombstone()
+  expect Page.read(tombstone.image()) == tombstone
+  expect tombstone.label() == Label { record: "face", generation: 1, is_tombstone: true }
+
+  // Images that are already saved depend on these bytes.
+  expect tombstone.image().starts_with(seal.wrap(concat([[1, 0, 0, 0, 0, 0, 0, 0, 4], "face"])))
+}

@@ -1,18 +1,24 @@
-// The record store. Each record has one current page, and every other block is a spare.
+// The record store. Each record has one current page, and the other blocks are spares.
 //
 // An update goes in place if it can. If not, the whole record is written to a spare as the next
 // generation, which takes over at the moment that its header is whole. The old page is just left
 // behind, and is only erased when a later rewrite needs its block.
+//
+// A record is removed in the same way, with a tombstone as its next generation. A tombstone's block
+// isn't a spare while an older page of its record is left. The oldest of those always is one, so
+// tombstones never cost the chip a record.
 import ./bits { can_become, erased_byte }
-import ./census { are_newest, are_readable, has_record, page_in, pages_in }
+import ./census { are_labels_of, are_newest, are_readable, has_record, page_in, pages_in }
 import ./chip { Change, Chip, counts_its_erases, differ_only_in, max_blocks }
 import ./header { last_generation }
+import ./label { Label, find_newest, hides_a_page, needed_tombstones }
 import ./name { Name }
 import ./page { Declaration, Page, holds }
 import ./power { Power, PowerCut }
+import ./seal
 
-// `pages` has each block's current page, or none for a spare.
-pub type Store { pub readonly chip: Chip, pub readonly pages: List<Page?> }
+// `pages` has each block's current page, if it has one. A tombstone is never current.
+pub type Store { pub readonly chip: Chip, pub readonly pages: List<Page?>, labels: List<Label?> }
   claim @pages.size == @chip.blocks.size <= max_blocks
   claim every held in @pages {
     if held is some(current) { current.size == @chip.block_size }
@@ -21,6 +27,7 @@ pub type Store { pub readonly chip: Chip, pub readonly pages: List<Page?> }
   // `pages` is just what the cells hold: each record's whole page with the highest generation. That
   // has to be so whenever a method ends, even in a power cut.
   claim are_readable(@chip.blocks) and are_newest(@pages, pages_in(@chip.blocks))
+  claim are_labels_of(@labels, pages_in(@chip.blocks))
   claim @pages.has(none)
 
   // No erase goes uncounted, no count rises without one, and a call erases at most once.
@@ -50,7 +57,7 @@ pub fn Store.mount(take chip: Chip) -> Store fails Damaged {
   claim never panics
   claim if succeeds { result.chip == old chip }
 
-  // It takes each record's whole page with the highest generation.
+  // It takes each record's whole page with the highest generation, unless that's a tombstone.
   claim if succeeds {
     are_readable(result.chip.blocks) and are_newest(result.pages, whole)
   }
@@ -67,22 +74,25 @@ pub fn Store.mount(take chip: Chip) -> Store fails Damaged {
     if running.chip.blocks == (old chip).blocks { succeeds and result.pages == running.pages }
   }
 
-  var pages = List<Page?>(), newest = Map<Text, (Size, Size)>(), seen = Set<(Text, Size)>()
+  var pages = List<Page?>(), labels = List<Label?>()
+  var newest = Map<Text, (Size, Size)>(), seen = Set<(Text, Size)>()
   for block in 0..chip.blocks.size {
     invariant pages.size == block
     invariant are_readable(chip.blocks[..block])
     invariant are_newest(pages, whole[..block])
-    invariant every at, held in pages {
-      if held is some(current) {
-        newest.get(current.header.record) == (at, current.header.generation)
+    invariant are_labels_of(labels, whole[..block])
+    invariant every held in whole[..block] {
+      if held is some(earlier) {
+        newest.get(earlier.header.record) is some((_, generation))
+          and earlier.header.generation <= generation
       }
     }
 
     invariant every record, (at, generation) in newest {
       at < block
-        and pages[at] is some(current)
-        and current.header.record == record
-        and current.header.generation == generation
+        and whole[at] is some(latest)
+        and latest.header.record == record
+        and latest.header.generation == generation
     }
 
     invariant every held in whole[..block] {
@@ -100,6 +110,7 @@ pub fn Store.mount(take chip: Chip) -> Store fails Damaged {
     found = Page.read(chip.cells(block)) catch _ { fail Damaged { block } }
     prove found == whole[block]
     pages.push(none)
+    labels.push(found?.label())
     candidate = found else continue
     (record, generation) = (candidate.header.record, candidate.header.generation)
 
@@ -113,7 +124,7 @@ pub fn Store.mount(take chip: Chip) -> Store fails Damaged {
     }
 
     newest[record] = (block, generation)
-    pages[block] = candidate
+    if not candidate.is_tombstone() { pages[block] = candidate }
   }
 
   prove every current: List<Page?> {
@@ -123,7 +134,7 @@ pub fn Store.mount(take chip: Chip) -> Store fails Damaged {
   }
 
   if not pages.has(none) { fail Damaged { block: pages.size - 1 } }
-  Store { chip, pages }
+  Store { chip, pages, labels }
 }
 
 // When the power comes back, mounting succeeds and finds the same pages and values. So all that's
@@ -160,7 +171,8 @@ pub fn Store.find(self, record: Str) -> Size? {
   try @pages.find_where(held => held is some(current) and current.header.record == record)
 }
 
-pub fn Store.create(edit self, record: Name, declared: [Declaration]) fails CreateError | PowerCut {
+pub fn Store.create(edit self, record: Name, declared: [Declaration])
+    fails CreateError | PowerCut | Damaged {
   claim keeps_current_pages(old self, @chip)
 
   // If it finishes, a spare has become the record, with the declared fields and every value zero.
@@ -170,6 +182,7 @@ pub fn Store.create(edit self, record: Name, declared: [Declaration]) fails Crea
         and (old @pages)[block] is none
         and @pages == (old @pages).with_item_at(block, first)
         and first.is_new(record, declared)
+        and (first.header.generation == 0 or has_record(pages_in((old @chip).blocks), record))
         and every field in first.fields { field.value(@chip.cells(block)) == 0 }
     }
   }
@@ -179,8 +192,15 @@ pub fn Store.create(edit self, record: Name, declared: [Declaration]) fails Crea
   claim if fails PowerCut(_) { not has_record(@pages, record) }
   claim if fails CreateError(_) { @chip == old @chip }
 
-  // It's refused for just these reasons, and otherwise only a failing supply can stop it.
+  // It's refused for just these reasons. Otherwise only a failing supply can stop it, or a forged
+  // page of that name that can't have a successor.
   claim if old @chip.power is :steady { never fails PowerCut(_) }
+  claim if fails Damaged(_) {
+    @chip == old @chip and any held in @labels {
+      held is some(last) and last.record == record and last.generation == last_generation
+    }
+  }
+
   claim (fails CreateError(_))
     == (has_record(old @pages, record)
       or declared.is_empty()
@@ -202,12 +222,20 @@ pub fn Store.create(edit self, record: Name, declared: [Declaration]) fails Crea
     names.add(field.name)
   }
 
-  first = Page.first(record, declared, @chip.block_size)
-    else fail CreateError.too_large(page.size_needed(record, declared))
+  needed = page.size_needed(record, declared)
+  if needed > @chip.block_size { fail CreateError.too_large(needed) }
 
   // One block always stays a spare, or a record that ran out of room could never change again.
   if @pages.count(held => held is none) < 2 { fail CreateError.no_block }
+  first = Page.first(record, declared, @chip.block_size, @next_generation(record)) else never
   _ = @install(first, replaces: none)
+}
+
+// A name that's used again has to outrank its tombstone.
+fn Store.next_generation(self, record: Str) -> Size fails Damaged {
+  (block, generation) = find_newest(@labels, record) else return 0
+  if generation == last_generation { fail Damaged { block } }
+  generation + 1
 }
 
 spec fn repeats_a_name(declared: [Declaration]) -> Bool {
@@ -293,10 +321,31 @@ pub fn Store.set(edit self, block: Size, index: Size, value: u32) -> Size fails 
   @install(current.successor(@chip.cells(block), index, value), replaces: block)
 }
 
+// Removes the record that's in `block`.
+pub fn Store.remove(edit self, block: Size) fails PowerCut | Damaged {
+  require block < @pages.size and @pages[block] is not none
+  spec was = (old self).page(block)
+  claim keeps_current_pages(old self, @chip)
+
+  // If it finishes, that page is gone and no other has taken its place. A cut leaves it as it was.
+  claim @pages == if succeeds { (old @pages).with_item_at(block, none) } else { old @pages }
+  claim if succeeds { not has_record(@pages, was.header.record) }
+
+  // Only a failing supply can stop it, or a forged page that can't have a successor.
+  claim if old @chip.power is :steady { never fails PowerCut(_) }
+  claim if fails Damaged(_) {
+    was.header.generation == last_generation and @chip == old @chip
+  }
+
+  current = @page(block)
+  if current.header.generation == last_generation { fail Damaged { block } }
+  _ = @install(current.tombstone(), replaces: block)
+}
+
 // Writes a page to a spare, and returns that block. The block that it replaces becomes a spare.
 fn Store.install(edit self, fresh: Page, replaces: Size?) -> Size fails PowerCut {
   require fresh.size == @chip.block_size
-  proved require census.may_install(@pages, fresh, replaces)
+  proved require census.may_install(@pages, pages_in(@chip.blocks), fresh, replaces)
   proved require replaces is not none or @pages.count(held => held is none) >= 2
   claim keeps_current_pages(old self, @chip)
   claim if old @chip.power is :steady { succeeds }
@@ -318,15 +367,23 @@ fn Store.install(edit self, fresh: Page, replaces: Size?) -> Size fails PowerCut
     }
   }
 
+  claim before Chip.erase(chip, _) { not chip.has_a_blank_block() }
+
   image = fresh.image()
   block = @choose_spare(image)
 
   // If the power fails, only this spare has changed. If it lasts, the fresh page takes over.
   spec found = pages_in(@chip.blocks)
-  proof census.a_spare_may_be_torn(@pages, found, block)
+  proof census.a_spare_may_be_torn(@pages, found, @labels, block)
   proof census.a_later_page_takes_over(@pages, found, block, fresh, replaces)
-  write_page(edit @chip, block, fresh, image)
-  @pages[block] = fresh
+  write_page(edit @chip, block, fresh, image) catch cut {
+    // An erase may have stopped before it reached the old page's header.
+    if seal.open(@chip.cells(block)) is :torn { @labels[block] = none }
+    fail cut
+  }
+
+  @labels[block] = fresh.label()
+  if not fresh.is_tombstone() { @pages[block] = fresh }
   if replaces is some(retired) { @pages[retired] = none }
   block
 }
@@ -369,26 +426,31 @@ fn write_page(edit chip: Chip, block: Size, fresh: Page, image: [u8]) fails Powe
   chip.write(block, 0, image[..fresh.header_size])
 }
 
+spec fn Store.is_spare(self, block: Int) -> Bool {
+  0 <= block < @pages.size and @pages[block] is none and not hides_a_page(@labels, block)
+}
+
 // Chooses the least worn of the spares that can take the image without an erase, or else of them
 // all.
 fn Store.choose_spare(self, image: [u8]) -> Size {
-  claim result < @pages.size and @pages[result] is none
+  claim @is_spare(result)
   claim can_become(@chip.cells(result), image) or every block, held in @pages {
     held is not none or not can_become(@chip.cells(block), image)
   }
 
-  claim every block, held in @pages {
-    if held is none
+  claim every block in 0..@pages.size {
+    if @is_spare(block)
         and can_become(@chip.cells(block), image) == can_become(@chip.cells(result), image) {
       @chip.blocks[result].erases <= @chip.blocks[block].erases
     }
   }
 
+  is_needed = needed_tombstones(@labels)
   var spares = List<Size>()
   for block, held in @pages {
-    invariant every earlier in 0..block { @pages[earlier] is not none or spares.has(earlier) }
+    invariant every earlier in 0..block { not @is_spare(earlier) or spares.has(earlier) }
 
-    if held is none { spares.push(block) }
+    if held is none and not is_needed[block] { spares.push(block) }
   }
 
   spares.sort_by_int(spare => @chip.blocks[spare].erases)

@@ -152,6 +152,59 @@ test "a cut at any bit of an edit, an erase or a rewrite leaves the old value" {
   expect store.erases().sum() >= 3
 }
 
+// Returns false if the power failed first.
+fn Store.try_remove(edit self, record: Str) -> Bool {
+  @remove(@block_of(record)) catch PowerCut(_) { return false }
+  true
+}
+
+test "a cut at any bit of a removal from a full chip leaves the record" {
+  var store = store_with(["a", "b"], blocks: 3, block_size: 74)
+  for color in 1..=5 { expect store.try_set("a", 2, u32(color)) }
+  expect store.try_set("b", 0, 77)
+  for flips in 0..10_000 {
+    var trial = copy store
+    trial.set_power(Power.cut_after(flips, seed: flips))
+    is_saved = trial.try_remove("a")
+    expect trial.restarted().labels == trial.labels
+    trial = trial.restarted()
+    expect trial.erases().sum() <= store.erases().sum() + 1
+    if not is_saved {
+      expect trial.values("a") == [0, 0, 5] and trial.try_remove("a")
+    }
+
+    expect trial.restarted().find("a") is none and trial.restarted().values("b") == [77, 0, 0]
+    if is_saved { return }
+  }
+
+  panic("the removal never finished")
+}
+
+test "a tombstone outlasts its record's pages, though its block is the least worn" {
+  var blocks = three_generations()
+  for edit block in blocks { block.erases = 50 }
+  var store = Store.mount(Chip.new(74, blocks + [Block.blank(74)]))
+  expect store.try_remove("a")
+
+  for block, record in ["b", "c", "d"] {
+    store.create(record, face)
+    store = store.restarted()
+    expect store.find(record) == block and store.find("a") is none
+  }
+
+  for color in 1..=2 { expect store.try_set("b", 2, u32(color)) }
+  expect store.find("b") == 3 and store.restarted().find("a") is none
+}
+
+test "a name that's created again starts at zero, on the smallest chip or a roomy one" {
+  var store = store_with(["a"], blocks: each(2, 3, 9), block_size: 74)
+  for _ in 0..10 {
+    expect store.try_set("a", 0, 77) and store.try_remove("a")
+    store.create("a", face)
+    expect store.restarted().values("a") == [0, 0, 0]
+  }
+}
+
 type Edit = step(u8) | jump(u32) | flip | paint(u32)
 data Update { is_second: Bool, change: Edit, cut_after: u16? }
 
