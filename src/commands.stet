@@ -78,6 +78,23 @@ fn parse_declaration(text: Str) -> Declaration {
   fail Refused { message: "{text} should be NAME:counter, NAME:flag or NAME:color" }
 }
 
+pub fn remove(edit flash: Store, record: Str) {
+  // If it finishes, the record is unknown. Otherwise it reads as it did, as all the others do.
+  claim if succeeds { flash.find(record) is none }
+  claim every any_record: Text {
+    every field: Text {
+      (succeeds and any_record == record)
+        or value_of(flash, any_record, field) == value_of(old flash, any_record, field)
+    }
+  }
+
+  claim (fails Refused(_)) == ((old flash).find(record) is none)
+  claim if fails Refused(_) { flash.chip == old flash.chip }
+  claim if old flash.chip.power is :steady { never fails PowerCut(_) }
+
+  flash.remove(locate_record(flash, record))
+}
+
 pub fn get(flash: Store, record: Str, field: Str) -> Text {
   claim succeeds == (value_of(flash, record, field) is not none)
   claim if succeeds {
@@ -178,8 +195,12 @@ fn write(edit flash: Store, record: Str, field: Str, place: Place, value: u32) {
 
 data Place { block: Size, index: Size, kind: Kind }
 
+fn locate_record(flash: Store, record: Str) -> Size {
+  flash.find(record) else fail Refused { message: "there's no record named {record}" }
+}
+
 fn locate(flash: Store, record: Str, field: Str) -> Place {
-  block = flash.find(record) else fail Refused { message: "there's no record named {record}" }
+  block = locate_record(flash, record)
   index = flash.page(block).find_field(field)
     else fail Refused { message: "{record} has no field named {field}" }
   Place { block, index, kind: flash.page(block).fields[index].kind }

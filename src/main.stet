@@ -25,13 +25,15 @@ type Command =
   | format(image: cli.File, Geometry)
   // add a record, with each field as NAME:counter, NAME:flag or NAME:color
   | create(image: cli.File, record: Name, fields: List<Text>, Supply)
+  // remove a record
+  | remove(image: cli.File, record: Text, Supply)
   // print a field's value
   | get(image: cli.File, record: Text, field: Text)
   // change a field
   | set(image: cli.File, record: Text, field: Text, value: Text, Supply)
   // add to a counter, by default 1
   | add(image: cli.File, record: Text, field: Text, amount: Text?, Supply)
-  // carry out the create, set and add lines on standard input
+  // carry out the create, remove, set and add lines on standard input
   | run(image: cli.File, Supply)
   // print every value, and each block's erase count
   | show(image: cli.File)
@@ -56,6 +58,8 @@ fn run(command: Command) {
     :create(file, record, fields, supply) => edit_store(file.path(), supply, (edit flash) => {
       commands.create(edit flash, record, fields)
     })
+    :remove(file, record, supply) =>
+      edit_store(file.path(), supply, (edit flash) => { commands.remove(edit flash, record) })
     :get(file, record, field) => print(commands.get(read_store(file.path()), record, field) + "\n")
     :set(file, record, field, value, supply) => edit_store(file.path(), supply, (edit flash) => {
       commands.set(edit flash, record, field, value)

@@ -56,6 +56,8 @@ const refusals: List<(Text, Text)> = [
   ("create w clock a:text", "a:text should be NAME:counter, NAME:flag or NAME:color"),
   ("create w clock a:color b:color c:color d:color", "clock needs 82 bytes, and a block has 77"),
   ("create w clock a:flag", "the flash is full: its last free block has to stay a spare"),
+  ("remove w clock", "there's no record named clock"),
+  ("remove w a/b", "there's no record named a/b"),
 ]
 
 test "a request that's refused changes nothing" with scenarios {
@@ -99,6 +101,19 @@ test "a forged page at the last generation isn't replaced by one that can't be r
 
     expect run_command("run w", "set face accent 000001\nset face accent 000002")
       == failure(2, "block 0 is damaged, and not by a power cut")
+    expect read_file_bytes("w") == forged
+  })
+}
+
+test "a tombstone, and the record after it, stop at the last generation too" with scenarios {
+  (generations_left, block) = each((0, 0), (1, 1))
+  with_watch(() => {
+    var forged = read_file_bytes("w") else panic("it exists")
+    set_generation(edit forged[33..110], header.last_generation - generations_left)
+    write_file("w", forged)
+
+    expect run_command("run w", "remove face\ncreate face dark:flag")
+      == failure(2, "block {block} is damaged, and not by a power cut")
     expect read_file_bytes("w") == forged
   })
 }
@@ -226,6 +241,25 @@ test "a cut edit leaves its bits in the image, and the old value" with scenarios
   })
 }
 
+test "a removed record is unknown, and its name and space can be used again" with scenarios {
+  with_watch(() => {
+    _ = ok("add w face steps 12")
+    expect run_command("remove w face --cut-after 50 --seed 3") == power_cut
+    expect ok("get w face steps") == "12\n"
+
+    expect ok("remove w face") == ""
+    expect ok("show w") == "erases: 0 (0 0)\n" and ok("layout w") == ""
+    for command in ["get w face steps", "set w face dark on", "add w face steps", "remove w face"] {
+      expect run_command(command) == failure(1, "there's no record named face")
+    }
+
+    _ = ok("create w face steps:counter")
+    expect ok("show w") == "face steps 0\nerases: 1 (1 0)\n"
+    _ = ok("run w", "remove face\ncreate clock dark:flag")
+    expect ok("show w") == "clock dark off\nerases: 3 (2 1)\n"
+  })
+}
+
 test "each interrupted erase is counted" with scenarios {
   with_watch(() => {
     for color in 1..=3 { _ = ok("set w face accent 00000{color}") }
@@ -316,6 +350,14 @@ test "whatever fails, an image or a record is made whole or not at all" with sce
   })
 }
 
+test "whatever fails, a record is removed whole or not at all" with scenarios {
+  stage = each(Stage.all)
+  with_watch(() => {
+    set_up(stage)
+    check_all_or_nothing("remove w face", reads: read_all)
+  })
+}
+
 test "a record is kept though its image's format stopped before syncing the folder" with scenarios {
   scenarios.run(main, autostart: false, () => {
     scenarios.set_disk_fault(:error_after(1))
@@ -375,6 +417,7 @@ test "what a command reports as saved lasts, wherever the one before it stopped"
 table Concurrent | arguments: Str {
   add            | "add w face steps 2"
   rewrite        | "set w face accent ff8800"
+  remove         | "remove w face"
   show           | "show w"
 }
 
