@@ -14,14 +14,23 @@ pub fn first_rooms(kinds: [Kind], space: Size) -> List<Size> {
   plus(minimums, divide(space - minimums.sum(), kinds.map(kind => kind.patch_bits())))
 }
 
-// The fields that used up their room are served first, and the others share what's left.
-pub fn next_rooms(usages: [Usage]) -> List<Size> {
+// The fields that used up their room are served first, and the others share what's left. The space
+// may be more or less than they had, if the record is being altered.
+pub fn next_rooms(usages: [Usage], space: Size) -> List<Size> {
+  proved require usages.size > 0 and usages.sum(usage => usage.kind.min_room) <= space
+
   // The page is divided exactly, and every field has room for an update.
-  claim result.size == usages.size and result.sum() == usages.sum(usage => usage.room)
+  claim result.size == usages.size and result.sum() == space
   claim every i, usage in usages { result[i] >= usage.kind.min_room }
 
-  // A field that used up its room never loses any.
-  claim every i, usage in usages { not usage.is_used_up or result[i] >= usage.room }
+  // A field that used up its room loses none unless the space has shrunk, and even then only once
+  // every field with room left is at its minimum.
+  claim every i, usage in usages {
+    if usage.is_used_up and result[i] < usage.room {
+      space < usages.sum(other => other.room)
+        and every j, other in usages { other.is_used_up or result[j] == other.kind.min_room }
+    }
+  }
 
   // It gains a slot's worth or more, unless the fields with room left don't have that much to give.
   claim every i, usage in usages {
@@ -32,15 +41,17 @@ pub fn next_rooms(usages: [Usage]) -> List<Size> {
     }
   }
 
+  var rooms = usages.map(usage => usage.guaranteed_room())
+  if rooms.sum() > space { return squeezed_rooms(usages, space) }
+
   fair = fair_shares(
-    usages.sum(usage => usage.room),
+    space,
     before: usages.map(usage => usage.room),
     used: usages.map(usage => usage.used),
     guess: usages.map(usage => usage.kind.patch_bits()),
   )
 
-  var rooms = usages.map(usage => usage.guaranteed_room())
-  var left: Size = usages.sum(usage => usage.room) - rooms.sum()
+  var left: Size = space - rooms.sum()
   add_one_slot_each(usages, edit rooms, edit left)
   top_up(usages, fair, edit rooms, edit left)
 
@@ -54,6 +65,14 @@ pub fn next_rooms(usages: [Usage]) -> List<Size> {
 
 fn Usage.guaranteed_room(self) -> Size {
   if @is_used_up { @room } else { @kind.min_room }
+}
+
+// When the fields that used up their room can't all keep it, they share all that's above the
+// minimums, in proportion to what they had there.
+fn squeezed_rooms(usages: [Usage], space: Size) -> List<Size> {
+  minimums = usages.map(usage => usage.kind.min_room)
+  weights = usages.map(usage => Size(usage.guaranteed_room() - usage.kind.min_room))
+  plus(minimums, divide(space - minimums.sum(), weights))
 }
 
 // Each field that used up its room gains one slot before any gains two, so that the first of them
@@ -81,6 +100,8 @@ fn top_up(usages: [Usage], fair: [Size], edit rooms: [Size], edit left: Size) {
   claim every i, usage in usages {
     if usage.is_used_up { rooms[i] >= (old rooms)[i] } else { rooms[i] == (old rooms)[i] }
   }
+
+  claim left == 0 or every i, usage in usages { not usage.is_used_up or rooms[i] >= fair[i] }
 
   for at, usage in usages {
     if usage.is_used_up and rooms[at] < fair[at] {

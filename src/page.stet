@@ -270,7 +270,7 @@ pub fn Page.successor(self, cells: [u8], index: Size, value: u32) -> Page {
 
   usages =
     List.filled_by(@fields.size, i => usage.observe(@fields[i], cells, overflowed: i == index))
-  rooms = layout.next_rooms(usages)
+  rooms = layout.next_rooms(usages, usages.sum(observed => observed.room))
   entries = List.filled_by(@fields.size, i => {
     field = @fields[i]
     tally_size = usage.next_tally_size(field, cells, rooms[i])
