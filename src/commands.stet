@@ -2,8 +2,9 @@
 import ./kind { Kind }
 import ./name { Name }
 import ./page { Declaration }
+import ./plan { FieldChange, after_changes }
 import ./power { PowerCut }
-import ./store { CreateError, Store }
+import ./store { AlterError, CreateError, Store }
 
 // A request that can't be met. Nothing has been written for it.
 pub data Refused { message: Text }
@@ -25,6 +26,16 @@ spec fn keeps_other_values(before: Store, after: Store, record: Str, field: Str)
     every other_field: Text {
       (other_record == record and other_field == field)
         or value_of(after, other_record, other_field) == value_of(before, other_record, other_field)
+    }
+  }
+}
+
+// Whether every record reads as it did, leaving out one if that one was changed.
+spec fn keeps_values(before: Store, after: Store, but: Str, is_changed: Bool) -> Bool {
+  every record: Text {
+    every field: Text {
+      (is_changed and record == but)
+        or value_of(after, record, field) == value_of(before, record, field)
     }
   }
 }
@@ -78,16 +89,64 @@ fn parse_declaration(text: Str) -> Declaration {
   fail Refused { message: "{text} should be NAME:counter, NAME:flag or NAME:color" }
 }
 
+// Each change is given as add:NAME:KIND, drop:NAME or rename:OLD:NEW.
+pub fn alter(edit flash: Store, record: Str, texts: [Text]) {
+  // If it finishes, the record has just the fields and values that the changes give.
+  claim if succeeds {
+    (old flash).find(record) is some(was_at)
+      and (old flash).pages[was_at] is some(was)
+      and after_changes(was.header.entries, texts.map(text => parse_change(text))) is some(fields)
+      and flash.find(record) is some(block)
+      and flash.page(block)
+        .follows(flash.chip.cells(block), fields, was, (old flash).chip.cells(was_at))
+  }
+
+  claim if fails { flash.pages == old flash.pages }
+  claim keeps_values(old flash, flash, but: record, is_changed: succeeds)
+  claim if fails Refused(_) {
+    (old flash).find(record) is none
+      or texts.is_empty()
+      or parse_change failed
+      or Store.alter failed
+  }
+
+  claim if fails Refused(_) { flash.chip == old flash.chip }
+  claim if old flash.chip.power is :steady { never fails PowerCut(_) }
+
+  block = locate_record(flash, record)
+  if texts.is_empty() { fail Refused { message: "alter needs at least one change" } }
+  changes = texts.map(text => parse_change(text))
+  block_size = flash.chip.block_size
+  _ = flash.alter(block, changes) catch AlterError(reason) {
+    fail Refused {
+      message: match reason {
+        :conflict(:missing(field)) => "{record} has no field named {field}"
+        :conflict(:in_use(field)) => "{record} already has a field named {field}"
+        :no_fields => "a record needs at least one field"
+        :too_large(needed) => "{record} needs {needed} bytes, and a block has {block_size}"
+      },
+    }
+  }
+}
+
+fn parse_change(text: Str) -> FieldChange {
+  match text.split(':').list() {
+    ["add", field, word] if Name.of(field) is some(name) and Kind.from_name(word) is some(kind) =>
+      :add(name, kind)
+    ["drop", field] if Name.of(field) is some(name) => :drop(name)
+    ["rename", field, word] if Name.of(field) is some(from) and Name.of(word) is some(to) =>
+      :rename(from, to)
+    else => fail Refused {
+      message: "{text} should be add:NAME:counter, add:NAME:flag, add:NAME:color, drop:NAME"
+        + " or rename:OLD:NEW",
+    }
+  }
+}
+
 pub fn remove(edit flash: Store, record: Str) {
   // If it finishes, the record is unknown. Otherwise it reads as it did, as all the others do.
   claim if succeeds { flash.find(record) is none }
-  claim every any_record: Text {
-    every field: Text {
-      (succeeds and any_record == record)
-        or value_of(flash, any_record, field) == value_of(old flash, any_record, field)
-    }
-  }
-
+  claim keeps_values(old flash, flash, but: record, is_changed: succeeds)
   claim (fails Refused(_)) == ((old flash).find(record) is none)
   claim if fails Refused(_) { flash.chip == old flash.chip }
   claim if old flash.chip.power is :steady { never fails PowerCut(_) }

@@ -25,6 +25,8 @@ type Command =
   | format(image: cli.File, Geometry)
   // add a record, with each field as NAME:counter, NAME:flag or NAME:color
   | create(image: cli.File, record: Name, fields: List<Text>, Supply)
+  // change a record's fields, by add:NAME:KIND, drop:NAME and rename:OLD:NEW
+  | alter(image: cli.File, record: Text, changes: List<Text>, Supply)
   // remove a record
   | remove(image: cli.File, record: Text, Supply)
   // print a field's value
@@ -33,7 +35,7 @@ type Command =
   | set(image: cli.File, record: Text, field: Text, value: Text, Supply)
   // add to a counter, by default 1
   | add(image: cli.File, record: Text, field: Text, amount: Text?, Supply)
-  // carry out the create, remove, set and add lines on standard input
+  // carry out the create, alter, remove, set and add lines on standard input
   | run(image: cli.File, Supply)
   // print every value, and each block's erase count
   | show(image: cli.File)
@@ -57,6 +59,9 @@ fn run(command: Command) {
     :format(file, geometry) => image.create(file.path(), geometry.blocks, geometry.block_size)
     :create(file, record, fields, supply) => edit_store(file.path(), supply, (edit flash) => {
       commands.create(edit flash, record, fields)
+    })
+    :alter(file, record, changes, supply) => edit_store(file.path(), supply, (edit flash) => {
+      commands.alter(edit flash, record, changes)
     })
     :remove(file, record, supply) =>
       edit_store(file.path(), supply, (edit flash) => { commands.remove(edit flash, record) })

@@ -56,6 +56,14 @@ const refusals: List<(Text, Text)> = [
   ("create w clock a:text", "a:text should be NAME:counter, NAME:flag or NAME:color"),
   ("create w clock a:color b:color c:color d:color", "clock needs 82 bytes, and a block has 77"),
   ("create w clock a:flag", "the flash is full: its last free block has to stay a spare"),
+  ("alter w clock add:a:flag", "there's no record named clock"),
+  ("alter w face", "alter needs at least one change"),
+  ("alter w face drop:dark drop:dark", "face has no field named dark"),
+  ("alter w face rename:size:a", "face has no field named size"),
+  ("alter w face rename:dark:dark", "face already has a field named dark"),
+  ("alter w face add:dark:flag drop:dark", "face already has a field named dark"),
+  ("alter w face drop:steps drop:dark drop:accent", "a record needs at least one field"),
+  ("alter w face rename:dark:night", "face needs 78 bytes, and a block has 77"),
   ("remove w clock", "there's no record named clock"),
   ("remove w a/b", "there's no record named a/b"),
 ]
@@ -65,6 +73,80 @@ test "a request that's refused changes nothing" with scenarios {
     _ = ok("add w face steps")
     before = read_file_bytes("w")
     for (command, message) in refusals { expect run_command(command) == failure(1, message) }
+    expect read_file_bytes("w") == before
+  })
+}
+
+test "a malformed change is refused, along with the good ones" with scenarios {
+  malformed = "add add:a add:a:text add::flag add:a:flag:b drop: drop:dark:flag rename:dark"
+    + " rename:dark: rename:dark:a/b rename:dark:a:b a:flag add:{"n".repeat(256)}:flag"
+  forms = "add:NAME:counter, add:NAME:flag, add:NAME:color, drop:NAME or rename:OLD:NEW"
+  with_watch(() => {
+    before = read_file_bytes("w")
+    for change in malformed.words() {
+      expect run_command("alter w face drop:steps {change}")
+        == failure(1, "{change} should be {forms}")
+    }
+
+    expect read_file_bytes("w") == before
+  })
+}
+
+test "records are altered and removed with no erase while there are blank blocks" with scenarios {
+  scenarios.run(main, autostart: false, () => {
+    _ = ok("format w.img --blocks 10")
+    lines = """
+      create face steps:counter dark:flag accent:color
+      add face steps 12
+      set face dark on
+      set face accent ff8800
+      create draft hands:color laps:counter
+      set draft hands 112233
+      remove draft
+      create draft hands:color
+      create winter snow:flag
+
+      """
+    expect ok("run w.img", lines) == ""
+    expect ok("alter w.img face drop:dark rename:accent:tint add:dark:flag add:accent:color") == ""
+    expect ok("remove w.img winter") == ""
+    expect run_command("alter w.img face drop:steps add:floors:counter --cut-after 5") == power_cut
+    expect ok("show w.img") == """
+      draft hands #000000
+      face steps 12
+      face tint #ff8800
+      face dark off
+      face accent #000000
+      erases: 0 (0 0 0 0 0 0 0 0 0 0)
+
+      """
+    expect ok("layout w.img").contains("face: block 5, rewritten 1 time\n")
+  })
+}
+
+test "an altered record may just fill the smallest block" with scenarios {
+  scenarios.run(main, autostart: false, () => {
+    _ = ok("format small.img --blocks 2 --block-size 64")
+    lines = """
+      create a steps:counter
+      alter a add:second_hand:color
+      remove a
+      create b dark:flag
+      alter b drop:dark add:steps:counter
+      alter b add:second_hands:color
+
+      """
+    expect run_command("run small.img", lines)
+      == failure(1, "line 6: b needs 65 bytes, and a block has 64")
+  })
+}
+
+test "an alter that ends where it began leaves the image, though a step was too large"
+    with scenarios {
+  with_watch(() => {
+    _ = ok("set w face dark on")
+    before = read_file_bytes("w")
+    _ = ok("alter w face add:a:color rename:dark:b rename:b:dark drop:a --cut-after 0")
     expect read_file_bytes("w") == before
   })
 }
@@ -99,8 +181,8 @@ test "a forged page at the last generation isn't replaced by one that can't be r
     set_generation(edit forged[33..110], header.last_generation)
     write_file("w", forged)
 
-    expect run_command("run w", "set face accent 000001\nset face accent 000002")
-      == failure(2, "block 0 is damaged, and not by a power cut")
+    lines = each("set face accent 000001\nset face accent 000002", "alter face drop:dark")
+    expect run_command("run w", lines) == failure(2, "block 0 is damaged, and not by a power cut")
     expect read_file_bytes("w") == forged
   })
 }
@@ -350,11 +432,12 @@ test "whatever fails, an image or a record is made whole or not at all" with sce
   })
 }
 
-test "whatever fails, a record is removed whole or not at all" with scenarios {
+test "whatever fails, a record is altered or removed whole or not at all" with scenarios {
   stage = each(Stage.all)
+  command = each("remove w face", "alter w face drop:dark rename:steps:dark add:steps:flag")
   with_watch(() => {
     set_up(stage)
-    check_all_or_nothing("remove w face", reads: read_all)
+    check_all_or_nothing(command, reads: read_all)
   })
 }
 
@@ -417,6 +500,7 @@ test "what a command reports as saved lasts, wherever the one before it stopped"
 table Concurrent | arguments: Str {
   add            | "add w face steps 2"
   rewrite        | "set w face accent ff8800"
+  alter          | "alter w face drop:steps add:steps:counter"
   remove         | "remove w face"
   show           | "show w"
 }

@@ -6,8 +6,9 @@ import ./field { Field }
 import ./header { Entry, Header, Malformed }
 import ./kind { Kind }
 import ./label { Label }
-import ./layout
+import ./layout { Usage }
 import ./name { Name }
+import ./plan { Planned, keeps_kinds }
 import ./power { PowerCut }
 import ./seal
 import ./usage
@@ -134,12 +135,17 @@ pub fn Page.first(
 
   var entries = List<Entry>()
   for i, room in layout.first_rooms(kinds, space) {
-    tally_size = if kinds[i] is :counter { 1 + (room - kinds[i].min_room) / 2 } else { 0 }
+    tally_size = first_tally_size(kinds[i], room)
     patch_size = room - tally_size
     entries.push(Entry { name: declared[i].name, kind: kinds[i], base: 0, tally_size, patch_size })
   }
 
   Page.of(Header { record, generation, entries }, size) catch _ { panic("a layout fills its page") }
+}
+
+// With no use to go by, a counter's room is about half tally.
+fn first_tally_size(kind: Kind, room: Size) -> Size {
+  if kind is :counter { 1 + (room - kind.min_room) / 2 } else { 0 }
 }
 
 pub fn Page.is_tombstone(self) -> Bool { @fields.is_empty() }
@@ -320,4 +326,122 @@ pub spec fn Page.gives_priority(self, was: Page, cells: [u8], overflowed: Int) -
           })
     }
   }
+}
+
+pub fn declarations(plan: [Planned]) -> List<Declaration> {
+  plan.map(field => Declaration { name: field.name, kind: field.kind })
+}
+
+// A field that stays keeps its value, and a new one starts at zero.
+fn Page.planned_value(self, cells: [u8], planned: Planned) -> u32 {
+  if planned.source is some(source) { @fields[source].value(cells) } else { 0 }
+}
+
+// Whether this page, in `cells`, has just the planned fields. Those that stay have the values that
+// `was` had in `before`, and the new ones are zero.
+pub spec fn Page.follows(self, cells: [u8], plan: [Planned], was: Page, before: [u8]) -> Bool {
+  require cells.size == @size, before.size == was.size
+
+  @fields.size == plan.size and every i, planned in plan {
+    @header.entries[i].name == planned.name
+      and @fields[i].kind == planned.kind
+      and if planned.source is some(source) {
+        source < was.fields.size and @fields[i].value(cells) == was.fields[source].value(before)
+      } else {
+        @fields[i].value(cells) == 0
+      }
+  }
+}
+
+// Whether the plan leaves the names, kinds, order and values all as they are.
+pub fn Page.is_unchanged_by(self, cells: [u8], plan: [Planned]) -> Bool {
+  require cells.size == @size
+  proved require keeps_kinds(plan, @header.entries)
+  claim result == @follows(cells, plan, self, cells)
+
+  @fields.size == plan.size and every i, planned in plan {
+    @header.entries[i].name == planned.name
+      and @fields[i].kind == planned.kind
+      and @fields[i].value(cells) == @planned_value(cells, planned)
+  }
+}
+
+// The page that replaces this one when its record is altered. Returns none if it doesn't fit.
+pub fn Page.altered(self, cells: [u8], plan: [Planned]) -> Page? {
+  require cells.size == @size, plan.size > 0
+  proved require keeps_kinds(plan, @header.entries)
+  claim (result is not none) == fits(@header.record, declarations(plan), @size)
+  claim if result is some(page) {
+    page.size == @size
+      and page.header.record == @header.record
+      and page.header.generation == @header.generation + 1
+      and page.fields.size == plan.size
+      and every i, planned in plan {
+        page.header.entries[i].name == planned.name
+          and page.fields[i].kind == planned.kind
+          and page.fields[i].base == @planned_value(cells, planned)
+      }
+  }
+
+  claim if result is some(page) { page.serves_full_fields_first(plan, self, cells) }
+  claim if result is some(page) { page.has_a_slot_for_each_field() }
+
+  kinds = plan.map(planned => planned.kind)
+  space = @size - header.size_for(@header.record, plan.map(planned => planned.name))
+  if space < kinds.sum(kind => kind.min_room) { return none }
+
+  usages = @planned_usages(cells, plan, layout.first_rooms(kinds, space))
+  rooms = layout.next_rooms(usages, space)
+  entries = List.filled_by(plan.size, i => @planned_entry(cells, plan[i], rooms[i]))
+  next = Header { record: @header.record, generation: @header.generation + 1, entries }
+  Page.of(next, @size) catch _ { panic("a layout fills its page") }
+}
+
+// A new field counts as idle, in the room that a new record would have given it.
+fn Page.planned_usages(self, cells: [u8], plan: [Planned], first_rooms: [Size]) -> List<Usage> {
+  List.filled_by(plan.size, i => {
+    if plan[i].source is some(source) {
+      usage.observe(@fields[source], cells, overflowed: false)
+    } else {
+      Usage { kind: plan[i].kind, room: first_rooms[i], used: 0, is_used_up: false }
+    }
+  })
+}
+
+fn Page.planned_entry(self, cells: [u8], planned: Planned, room: Size) -> Entry {
+  tally_size = if planned.source is some(source) {
+    usage.next_tally_size(@fields[source], cells, room)
+  } else {
+    first_tally_size(planned.kind, room)
+  }
+
+  base = @planned_value(cells, planned)
+  Entry { name: planned.name, kind: planned.kind, base, tally_size, patch_size: room - tally_size }
+}
+
+// Whether each staying field that had used up its room in `was` keeps it, unless all the fields
+// that hadn't are at their minimums. It also has to gain a slot's worth, unless they're within that
+// much.
+pub spec fn Page.serves_full_fields_first(self, plan: [Planned], was: Page, cells: [u8]) -> Bool {
+  require cells.size == was.size
+
+  @fields.size == plan.size and every i, field in @fields {
+    if was.used_up_room(cells, plan[i]) is some(room) {
+      every j, other in @fields {
+        if was.used_up_room(cells, plan[j]) is none {
+          extra = other.room() - other.kind.min_room
+          (field.room() >= room or extra == 0)
+            and (field.room() >= room + field.kind.min_room or extra < field.kind.min_room)
+        }
+      }
+    }
+  }
+}
+
+// The room that a planned field has used up in this page, or none if it's new or has some left.
+spec fn Page.used_up_room(self, cells: [u8], planned: Planned) -> Size? {
+  require cells.size == @size
+
+  field = try @fields.get(try planned.source)
+  if usage.is_full(field, cells) { field.room() } else { none }
 }

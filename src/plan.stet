@@ -40,10 +40,20 @@ spec fn has_field(fields: [Planned], name: Str) -> Bool {
   any field in fields { field.name == name }
 }
 
+// Whether each field that stays was there before, with the same kind.
+pub spec fn keeps_kinds(plan: [Planned], entries: [Entry]) -> Bool {
+  every field in plan {
+    if field.source is some(source) { source < entries.size and entries[source].kind == field.kind }
+  }
+}
+
 // A header that repeats a name is malformed, since a change couldn't say which field it means.
 pub fn plan_fields(entries: [Entry], changes: [FieldChange]) -> List<Planned>
     fails Conflict | Malformed {
-  claim if succeeds { after_changes(entries, changes) == result }
+  claim if succeeds {
+    after_changes(entries, changes) == result and keeps_kinds(result, entries)
+  }
+
   claim if fails Conflict(_) { after_changes(entries, changes) is none }
   claim if fails Malformed(_) { has_twin_fields(entries) }
 

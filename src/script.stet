@@ -35,10 +35,11 @@ fn run_line(edit flash: Store, line: [u8]) {
       name = Name.of(record) else fail Refused { message: "{record} can't be a record's name" }
       commands.create(edit flash, name, words[2..])
     }
+    ["alter", record, ..] => commands.alter(edit flash, record, words[2..])
     ["remove", record] => commands.remove(edit flash, record)
     else => fail Refused {
       message: "expected set RECORD FIELD VALUE, add RECORD FIELD [AMOUNT], create RECORD FIELDS"
-        + " or remove RECORD",
+        + ", alter RECORD CHANGES or remove RECORD",
     }
   }
 }

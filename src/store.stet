@@ -10,10 +10,11 @@
 import ./bits { can_become, erased_byte }
 import ./census { are_labels_of, are_newest, are_readable, has_record, page_in, pages_in }
 import ./chip { Change, Chip, counts_its_erases, differ_only_in, max_blocks }
-import ./header { last_generation }
+import ./header { Malformed, last_generation }
 import ./label { Label, find_newest, hides_a_page, needed_tombstones }
 import ./name { Name }
-import ./page { Declaration, Page, holds }
+import ./page { Declaration, Page, declarations, holds }
+import ./plan { Conflict, FieldChange, after_changes, has_twin_fields, plan_fields }
 import ./power { Power, PowerCut }
 import ./seal
 
@@ -48,6 +49,8 @@ pub type CreateError =
   | repeated_field(Name)
   | too_large(needed: Size)
   | no_block
+
+pub type AlterError = conflict(Conflict) | no_fields | too_large(needed: Size)
 
 // Finds each record's current page. Recovering from a power cut takes nothing more, and no writes.
 pub fn Store.mount(take chip: Chip) -> Store fails Damaged {
@@ -319,6 +322,72 @@ pub fn Store.set(edit self, block: Size, index: Size, value: u32) -> Size fails 
 
   if current.header.generation == last_generation { fail Damaged { block } }
   @install(current.successor(@chip.cells(block), index, value), replaces: block)
+}
+
+// Makes the changes to the record that's in `block`, as one update. Returns the block that the
+// record is in afterward.
+pub fn Store.alter(edit self, block: Size, changes: [FieldChange]) -> Size
+    fails AlterError | PowerCut | Damaged {
+  require block < @pages.size and @pages[block] is not none
+  spec was = (old self).page(block)
+  spec before = (old @chip).cells(block)
+  spec wanted = after_changes(was.header.entries, changes)
+  claim keeps_current_pages(old self, @chip)
+
+  // If it finishes, the record has the planned fields and values. A cut leaves it as it was.
+  claim if succeeds {
+    result < @pages.size
+      and @pages[result] is some(now)
+      and now.header.record == was.header.record
+      and wanted is some(fields)
+      and now.follows(@chip.cells(result), fields, was, before)
+  }
+
+  claim if fails { @pages == old @pages }
+
+  // If it already had them, no bits flip. Otherwise it's one rewrite.
+  claim if succeeds and wanted is some(fields) {
+    if was.follows(before, fields, was, before) {
+      result == block and @chip == old @chip and @pages == old @pages
+    } else {
+      (old @pages)[result] is none
+        and @pages[result] is some(now)
+        and @pages == (old @pages).with_item_at(result, now).with_item_at(block, none)
+        and now.header.generation == was.header.generation + 1
+        and now.serves_full_fields_first(fields, was, before)
+    }
+  }
+
+  // It's refused for just these reasons. Otherwise only a failing supply or a forged page stops it.
+  claim if not has_twin_fields(was.header.entries) {
+    (fails AlterError(_))
+      == not (wanted is some(fields)
+        and not fields.is_empty()
+        and page.fits(was.header.record, declarations(fields), was.size))
+  }
+
+  claim if fails AlterError(_) { @chip == old @chip }
+  claim if old @chip.power is :steady { never fails PowerCut(_) }
+  claim if fails Damaged(_) {
+    @chip == old @chip
+      and (was.header.generation == last_generation or has_twin_fields(was.header.entries))
+  }
+
+  (current, cells) = (@page(block), @chip.cells(block))
+  planned = plan_fields(current.header.entries, changes) catch failure {
+    match failure {
+      Conflict(conflict) => fail AlterError.conflict(conflict)
+      Malformed(_) => fail Damaged { block }
+    }
+  }
+
+  if planned.is_empty() { fail AlterError.no_fields }
+  needed = page.size_needed(current.header.record, declarations(planned))
+  if needed > current.size { fail AlterError.too_large(needed) }
+  if current.is_unchanged_by(cells, planned) { return block }
+
+  if current.header.generation == last_generation { fail Damaged { block } }
+  @install(current.altered(cells, planned) else never, replaces: block)
 }
 
 // Removes the record that's in `block`.

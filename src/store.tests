@@ -205,6 +205,68 @@ test "a name that's created again starts at zero, on the smallest chip or a room
   }
 }
 
+// Returns false if the power failed first.
+fn Store.try_alter(edit self, record: Str, changes: [FieldChange]) -> Bool {
+  _ = @alter(@block_of(record), changes) catch PowerCut(_) { return false }
+  true
+}
+
+fn Store.rooms(self, record: Str) -> List<Size> {
+  @page(@block_of(record)).fields.map(field => field.room())
+}
+
+test "a cut at any bit of an alter on a full chip leaves the old record" {
+  var store = store_with(["a", "b"], blocks: 3, block_size: 74)
+  for color in 1..=5 { expect store.try_set("a", 2, u32(color)) }
+  expect store.try_set("a", 0, 9) and store.try_set("a", 1, 1) and store.try_set("b", 0, 77)
+  changes: List<FieldChange> = [:drop("steps"), :rename("accent", "tint"), :add("steps", :counter)]
+  for flips in 0..10_000 {
+    var trial = copy store
+    trial.set_power(Power.cut_after(flips, seed: flips))
+    is_saved = trial.try_alter("a", changes)
+    trial = trial.restarted()
+    expect trial.erases().sum() <= store.erases().sum() + 1
+    if not is_saved {
+      expect trial.pages == store.pages and trial.values("a") == [9, 1, 5]
+      expect trial.try_alter("a", changes)
+    }
+
+    expect trial.restarted().values("a") == [1, 5, 0]
+      and trial.restarted().values("b") == [77, 0, 0]
+    if is_saved { return }
+  }
+
+  panic("the alter never finished")
+}
+
+test "an alter flips no bits if the fields and their values end as they were" {
+  var store = store_with(["a"], blocks: 2, block_size: 128)
+  again: List<FieldChange> = [:drop("accent"), :add("accent", :color)]
+  before = copy store.chip.blocks
+  expect store.try_alter("a", again) and store.chip.blocks == before
+
+  expect store.try_set("a", 2, 7) and store.try_alter("a", again)
+  expect store.values("a") == [0, 0, 0] and store.page(1).header.generation == 1
+}
+
+test "a field that had used up its room is served first, under its new name too" {
+  var store = store_with(["a"], blocks: 2, block_size: 128)
+  expect store.rooms("a") == [36, 1, 28]
+  for color in 1..=8 { expect store.try_set("a", 2, u32(color)) }
+
+  (name_size, rooms) =
+    each((1, [11, 2, 39, 2]), (18, [6, 1, 28, 2]), (30, [6, 1, 17, 1]), (43, [6, 1, 4, 1]))
+  expect store.try_alter("a", [:rename("accent", "shadow"), :add("n".repeat(name_size), :flag)])
+  expect store.rooms("a") == rooms
+}
+
+test "a new field gets about the room that it would have in a new record" {
+  var store = store_with(["a"], blocks: 3, block_size: 4096)
+  store.create("b", face[1..])
+  expect store.try_alter("b", [:add("steps", :counter)])
+  expect store.rooms("b")[2] > store.rooms("a")[0] / 2
+}
+
 type Edit = step(u8) | jump(u32) | flip | paint(u32)
 data Update { is_second: Bool, change: Edit, cut_after: u16? }
 
