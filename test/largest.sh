@@ -21,3 +21,17 @@ grep -q '^erases: [1-9]' shown
 
 if "$PROGRAM" create big extra dark:flag 2> err; then exit 1; fi
 grep -q 'the flash is full' err
+
+# On that full chip, one alter passes through 100,000 more fields, and 1,000 records are replaced.
+{
+  echo "alter wide $(seq -f 'add:n%g:flag' -s ' ' 100000) $(seq -f 'drop:n%g' -s ' ' 99999)" \
+    'drop:f1 rename:f20:f1'
+  seq -f 'remove r%g' 1000
+  seq -f 'create r%g steps:counter' 1000
+  echo 'remove r4094'
+} | "$PROGRAM" run big
+
+"$PROGRAM" show big > shown
+[ "$(wc -l < shown)" -eq $((3100 + 1000 + 3093 * 3 + 1)) ]
+grep -qx 'wide f1 4294967295' shown
+grep -qx 'wide n100000 off' shown
