@@ -45,6 +45,11 @@ pub fn needed_tombstones(labels: [Label?]) -> List<Bool> {
   claim result.size == labels.size
   claim every block in 0..labels.size { result[block] == hides_a_page(labels, block) }
 
+  // Every rewrite asks this, and on a large chip, indexing the names takes longer than the rest.
+  if not labels.any(held => held is some(label) and label.is_tombstone) {
+    return List.filled(labels.size, false)
+  }
+
   oldest = oldest_generations(labels)
   labels.map(held => {
     held is some(label) and label.is_tombstone and oldest.get(label.record) != label.generation
