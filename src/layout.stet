@@ -42,6 +42,7 @@ pub fn next_rooms(usages: [Usage], space: Size) -> List<Size> {
   }
 
   var rooms = usages.map(usage => usage.guaranteed_room())
+  proof sum_le(usages, usage => usage.guaranteed_room(), usage => usage.room)
   if rooms.sum() > space { return squeezed_rooms(usages, space) }
 
   fair = fair_shares(
@@ -60,7 +61,19 @@ pub fn next_rooms(usages: [Usage], space: Size) -> List<Size> {
   })
 
   prove weights.sum() > 0 or every usage in usages { usage.is_used_up }
+  prove fair.sum() == space
+  prove weights.sum() > 0 or left == 0 by {
+    if weights.sum() == 0 and left > 0 { larger_parts_larger_sum(fair, rooms) }
+  }
+
   plus(rooms, divide(left, weights))
+}
+
+proof fn larger_parts_larger_sum(smaller: [Size], larger: [Size]) {
+  require smaller.size == larger.size and every i in 0..smaller.size { smaller[i] <= larger[i] }
+  claim smaller.sum() <= larger.sum()
+
+  if smaller.size > 0 { larger_parts_larger_sum(smaller[1..], larger[1..]) }
 }
 
 fn Usage.guaranteed_room(self) -> Size {
@@ -70,8 +83,22 @@ fn Usage.guaranteed_room(self) -> Size {
 // When the fields that used up their room can't all keep it, they share all that's above the
 // minimums, in proportion to what they had there.
 fn squeezed_rooms(usages: [Usage], space: Size) -> List<Size> {
+  proved require usages.sum(usage => usage.kind.min_room) <= space
+  proved require space < usages.sum(usage => usage.guaranteed_room())
+  claim result.size == usages.size and result.sum() == space
+  claim every i, usage in usages {
+    result[i] >= usage.kind.min_room and (usage.is_used_up or result[i] == usage.kind.min_room)
+  }
+
   minimums = usages.map(usage => usage.kind.min_room)
   weights = usages.map(usage => Size(usage.guaranteed_room() - usage.kind.min_room))
+  prove weights.sum() > 0 by {
+    if weights.sum() == 0 {
+      prove every i in 0..usages.size { weights[i] == 0 }
+      sum_le(usages, usage => usage.guaranteed_room(), usage => usage.kind.min_room)
+    }
+  }
+
   plus(minimums, divide(space - minimums.sum(), weights))
 }
 
@@ -130,6 +157,7 @@ fn divide(amount: Size, weights: [Size]) -> List<Size> {
   claim result.size == weights.size
   claim result.sum() == if weights.sum() > 0 { amount } else { 0 }
   claim every share in result { share <= amount }
+  claim every i, weight in weights { weight > 0 or result[i] == 0 }
 
   var shares = List<Size>(), left = amount, weight_left = weights.sum()
   for at, weight in weights {

@@ -230,6 +230,17 @@ pub proof fn erasing_only_tears(before: [u8], after: [u8], found: Page?) {
   }
 }
 
+// No write can turn one whole page into another.
+pub proof fn Page.cannot_be_overwritten(self, cells: [u8], fresh: Page, image: [u8]) {
+  require holds(cells, self), holds(image, fresh), self != fresh
+  claim not can_become(cells, image)
+
+  if can_become(cells, image) {
+    erasing_only_tears(image, cells, fresh)
+    prove (Page.read(cells) catch _ { none }) == self
+  }
+}
+
 pub fn Page.find_field(self, name: Str) -> Size? {
   claim if result is some(index) { index < @fields.size and @header.entries[index].name == name }
   claim every i in 0..(result else @fields.size) { @header.entries[i].name != name }
@@ -379,7 +390,8 @@ pub fn Page.altered(self, cells: [u8], plan: [Planned]) -> Page? {
       and every i, planned in plan {
         page.header.entries[i].name == planned.name
           and page.fields[i].kind == planned.kind
-          and page.fields[i].base == @planned_value(cells, planned)
+          and page.fields[i].base
+            == if planned.source is some(source) { @fields[source].value(cells) } else { 0 }
       }
   }
 

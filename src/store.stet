@@ -445,6 +445,14 @@ fn Store.install(edit self, fresh: Page, replaces: Size?) -> Size fails PowerCut
   spec found = pages_in(@chip.blocks)
   proof census.a_spare_may_be_torn(@pages, found, @labels, block)
   proof census.a_later_page_takes_over(@pages, found, block, fresh, replaces)
+
+  // Keeping a tombstone never costs an erase, since its block would have needed one too.
+  prove every other in 0..@pages.size {
+    if hides_a_page(@labels, other) { not can_become(@chip.cells(other), image) }
+  } by {
+    if found[other] is some(kept) { kept.cannot_be_overwritten(@chip.cells(other), fresh, image) }
+  }
+
   write_page(edit @chip, block, fresh, image) catch cut {
     // An erase may have stopped before it reached the old page's header.
     if seal.open(@chip.cells(block)) is :torn { @labels[block] = none }
@@ -503,8 +511,8 @@ spec fn Store.is_spare(self, block: Int) -> Bool {
 // all.
 fn Store.choose_spare(self, image: [u8]) -> Size {
   claim @is_spare(result)
-  claim can_become(@chip.cells(result), image) or every block, held in @pages {
-    held is not none or not can_become(@chip.cells(block), image)
+  claim can_become(@chip.cells(result), image) or every block in 0..@pages.size {
+    not @is_spare(block) or not can_become(@chip.cells(block), image)
   }
 
   claim every block in 0..@pages.size {
