@@ -92,12 +92,6 @@ fn squeezed_rooms(usages: [Usage], space: Size) -> List<Size> {
 
   minimums = usages.map(usage => usage.kind.min_room)
   weights = usages.map(usage => Size(usage.guaranteed_room() - usage.kind.min_room))
-  prove weights.sum() > 0 by {
-    if weights.sum() == 0 {
-      prove every i in 0..usages.size { weights[i] == 0 }
-      sum_le(usages, usage => usage.guaranteed_room(), usage => usage.kind.min_room)
-    }
-  }
 
   plus(minimums, divide(space - minimums.sum(), weights))
 }

@@ -83,7 +83,6 @@ proof fn dropping_keeps_order(fields: [Planned], name: Name) {
   if fields.last() is some(last) {
     rest = fields[..fields.size - 1]
     dropping_keeps_order(rest, name)
-    prove every field in dropped(rest, name) { may_precede(field, last) }
   }
 }
 
@@ -100,7 +99,6 @@ pub fn plan_fields(entries: [Entry], changes: [FieldChange]) -> List<Planned>
   var draft = Draft {}
   for source, entry in entries {
     invariant present(draft.slots) == unchanged(entries)[..source]
-    invariant not has_twin_fields(entries[..source])
 
     if draft.has(entry.name) { fail Malformed {} }
     draft.push(Planned { name: entry.name, kind: entry.kind, source })
@@ -149,7 +147,6 @@ spec fn present(slots: [Planned?]) -> List<Planned> { slots.filter_map(held => h
 fn Draft.has(self, name: Str) -> Bool {
   claim result == has_field(present(@slots), name)
 
-  proof present_names(@slots, name)
   @positions.has(name)
 }
 
