@@ -200,6 +200,22 @@ test "a tombstone, and the record after it, stop at the last generation too" wit
   })
 }
 
+test "a forged page that repeats a field's name can be removed, but not altered" with scenarios {
+  with_watch(() => {
+    _ = ok("alter w face rename:accent:tint")
+    var forged = read_file_bytes("w") else panic("it exists")
+    var twins = header.read(forged[110..]) else panic("the block has a page")
+    twins.entries[2].name = "dark"
+    forged[110..][..twins.size()].copy_from(twins.sealed())
+    write_file("w", forged)
+
+    expect run_command("alter w face drop:dark")
+      == failure(2, "block 1 is damaged, and not by a power cut")
+    expect read_file_bytes("w") == forged
+    _ = ok("run w", "set face dark on\nremove face")
+  })
+}
+
 // The Gray code of 2^56, the highest erase count that an image can hold.
 const last_count_code: u64 = 3 << 55
 
