@@ -33,18 +33,45 @@ Twenty thousand color changes cost ten erases, and the color ends up with most o
 |-|-|
 | `format IMAGE` | Makes a blank chip, with `--blocks` (8) of `--block-size` (4096) bytes |
 | `create IMAGE RECORD NAME:KIND...` | Adds a record. A kind is `counter`, `flag` or `color` |
+| `alter IMAGE RECORD CHANGE...` | Changes a record's fields, by `add:NAME:KIND`, `drop:NAME` and `rename:OLD:NEW` |
+| `remove IMAGE RECORD` | Removes a record. Its space and its name can be used again |
 | `get IMAGE RECORD FIELD` | Prints a value |
 | `set IMAGE RECORD FIELD VALUE` | Sets a counter to a number, a flag to `on` or `off`, or a color to six hex digits |
 | `add IMAGE RECORD FIELD [AMOUNT]` | Adds to a counter, by default 1 |
-| `run IMAGE` | Carries out `create`, `set` and `add` lines from standard input, written without IMAGE |
+| `run IMAGE` | Carries out `create`, `alter`, `remove`, `set` and `add` lines from standard input, written without IMAGE |
 | `show IMAGE` | Prints every value, and the erase counts in total and for each block |
 | `layout IMAGE` | Prints each field's room, and how much of it is used |
 
-`create`, `set`, `add` and `run` take `--cut-after N`, which cuts the power once N bits have flipped,
-even in the middle of a write or an erase. `--seed` picks which of that operation's bits they are.
+An `alter`'s changes apply from left to right, and together are one update. A new field goes last, at
+zero, and the fields that stay keep their kinds, values and order:
+
+    $ ./flashrec alter watch.img face drop:dark rename:accent:tint add:hands:color
+
+`create`, `alter`, `remove`, `set`, `add` and `run` take `--cut-after N`, which cuts the power once N
+bits have flipped, even in the middle of a write or an erase. `--seed` picks which of that
+operation's bits they are.
 
 The exit code is 0 when the work is saved, 1 for a request that's refused, 2 for a wrong command line
 or a file that can't be used, standard output included, and 3 for a power cut.
+
+## Limits
+- **Damage that no power cut made can go unnoticed, and bring back old data.** There's no checksum.
+  One stray bit in a header can look like a power cut, and the record then silently goes back to an
+  older page, or vanishes if it has none. That can bring back old values, a dropped field or a
+  removed record. A stray bit elsewhere in a page can read as an edit.
+- Removing or dropping doesn't wipe anything. The old bytes stay in the image until their block is
+  erased for another page.
+- A chip of N blocks holds N − 1 records, and each has to fit in one block. A record needs 17 bytes,
+  plus 16 for each counter, 11 for each flag and 14 for each color, plus the length of every name.
+- Idle records never move, so on a full chip one busy record wears out two blocks while the rest
+  stay new.
+- The simulated chip counts the erases. A real chip could only keep an estimate.
+- Priority goes by a counter's whole room, so one that ran out of patch slots can gain bytes and
+  still lose a slot to its tally.
+- `get` and `show` never write. After a kill or a failed disk they can print an update that was never
+  reported as saved, and that a power loss would still undo. The next edit makes it last.
+- A script is held in memory until it ends. That's up to two blocks for each page that it writes:
+  4,000 lines took 254 MB with a record that fills a 64 KB block.
 
 ## What's proved
 These are about the simulated chip, where a cut leaves each bit as it was or as it was going to be.
@@ -54,23 +81,36 @@ They hold after any number of cuts.
 - An update that finishes gives its field the new value, and one that the power interrupts leaves
   the old value. Every other field of every record keeps its own. `set`, `add` and `get` are proved
   to do this for the record and field that they name.
-- That's also what is read once the power is back. However an update or a create ends, the cells
-  that it leaves can be mounted, and give the same pages and values that the store held.
-- Mounting takes each record's whole page with the highest generation. It writes nothing, and no
-  bytes in the cells can make it panic.
+- That's also what is read once the power is back. However an update, a create, an alter or a removal
+  ends, the cells that it leaves can be mounted, and give the same pages and values that the store
+  held.
+- Mounting takes each record's whole page with the highest generation, unless that page says that
+  the record was removed. It writes nothing, and no bytes in the cells can make it panic.
 - A page that's written in full reads back, header and all. One whose header an interrupted write or
   erase left with extra ones is never taken for whole.
-- A record that moves keeps its name and its fields' names, kinds and values. Its generation rises
-  by one, and its old block becomes a spare.
+- A record that an update moves keeps its name and its fields' names, kinds and values. Its
+  generation rises by one, and its old block becomes a spare.
 - In that new page, a field that used up its room has lost no bytes. It gains at least a slot's
   worth, unless every field with room left ends up within that much of its minimum.
 - Every field of a new page has at least one patch slot.
 - A new record has the declared fields, all at zero, and a create that's cut leaves no record.
-- A valid request is carried out unless the power fails, and one that's refused flips no bits. The
-  one exception is a forged page that's at the last generation, which can't be rewritten.
-- An update that fits in a blank slot or in its counter's tally erases nothing, and any other
-  erases at most once. A block is erased only if no spare can take the new page as it is, and never
-  while it holds a current page. The least worn spare is taken, of those that need no erase if any.
+- An `alter` that finishes leaves just the fields that its changes give. Those that stay keep their
+  kinds, values and order, and new ones are zero. If the record already was just so, no bits flip.
+  Otherwise its generation rises by one.
+- In an altered page, a staying field that had used up its room loses bytes only if every other that
+  hadn't is at its minimum, and it gains as in any rewrite.
+- A `remove` that finishes leaves no such record. An `alter` or a `remove` that's cut leaves the old
+  record, and neither touches any other.
+- A record appears only by a `create` of its name, and a field only by a `create` or an `alter` that
+  names it. So nothing that was removed or dropped comes back.
+- A create is refused for lack of a block only when a chip of N blocks has N − 1 records.
+- A valid request is carried out unless the power fails, even on a full chip, and one that's refused
+  flips no bits. The exceptions are forged pages: one at the last generation can't be followed by
+  another of its name, and one that repeats a field's name can't be altered.
+- An update that fits in a blank slot or in its counter's tally erases nothing, and any other edit
+  erases at most once. A block is erased only if no spare can take the new page as it is, never
+  while the chip has a blank block, and never while it holds a current page. The least worn spare is
+  taken, of those that need no erase if any.
 - An erase adds one to its block's count once it has begun, and nothing else changes a count.
 - A command that edits only succeeds after a save, which syncs each change that it's given before
   the next.
@@ -82,7 +122,7 @@ The proofs stop at the chip in memory, and at values as numbers.
   lost. The tests include kills, power losses and disk failures of the real machine, edits that
   follow a command that failed, and several runs at once.
 - The command line, scripts, exit codes, what `show` and `layout` print, and turning text into
-  values and declarations and back.
+  values, declarations and changes, and values back into text.
 - That the bytes are in the format that saved images have, that the rest of a layout and a
   counter's split between tally and slots follow the use, and that wear is spread over time.
 
@@ -93,5 +133,7 @@ stops the command before it saves anything. The proofs about an edit cover those
 ## How it's built
 src/store.stet is the place to start. It rests on page.stet, field.stet and area.stet for edits in
 place, layout.stet and usage.stet for resizing, and header.stet and seal.stet for a page's header.
+plan.stet works out an alter's fields. A removal writes a page with no fields, called a tombstone, and
+label.stet says which of those aren't spares yet, because they still hide an older page.
 chip.stet and power.stet are the simulated flash, and image.stet keeps it in a file.
 census.stet defines the terms of the claims about a restart.
