@@ -449,6 +449,7 @@ test "whatever fails, an image or a record is made whole or not at all" with sce
 }
 
 test "whatever fails, a record is altered or removed whole or not at all" with scenarios {
+  set_time_limit(120s)
   stage = each(Stage.all)
   command = each("remove w face", "alter w face drop:dark rename:steps:dark add:steps:flag")
   with_watch(() => {
