@@ -11,11 +11,15 @@ None.
 4. A field that used up its room gets priority in the next layout.
 5. A block is erased only when it must be, and never while it holds a record's current page.
 6. The erase counts are the erases that really began, whatever power cuts there were.
-7. An interrupted `alter` or `remove` reads as exactly the old record or the finished result, and
-   every other record reads as before.
+7. An interrupted `alter`, `remove` or `reset` reads as exactly the old record or the finished
+   result, and every other record reads as before.
 8. A removed record or a dropped field never comes back, nor do its values, whatever edits, erases
    and power cuts follow.
 9. After any history, a chip of N blocks can hold N − 1 records, and keep editing them all.
+10. After a `reset` that succeeds, each of its fields reads as zero, and a counter counts on from
+    there.
+11. A `reset` keeps its record's field names, kinds and order, and the value of every field that
+    wasn't reset, in any record.
 
 ## Other rules
 The owner has decided these six:
@@ -37,6 +41,10 @@ The rest:
 - In an `alter`, every field gets its minimum room, and then the staying fields that had used up
   theirs are served first. If they can't all keep what they had, they share the loss in proportion.
   A new field counts as idle, with the room that `create` would have given it.
+- A `reset` ignores the fields that are at zero already. If that leaves one, it's the same as a `set`
+  of that field. If it leaves more, it's one rewrite, even if they all have room, since a cut between
+  two patches would break rule 7. A field whose zero wouldn't have fitted counts as used up.
+- If several of a `reset`'s names are at fault, its message gives the first.
 - `remove` writes a tombstone, which is a page with no fields, to a spare. The tombstone's own block
   is a spare again once every older page with that name has been erased.
 - A name that's created again counts its rewrites on from the last page with that name that's still
@@ -57,4 +65,5 @@ The rest:
 - A page at generation 2^56 can be read and edited in place. An update that would rewrite it exits
   with 2, and saves nothing. So does removing it, or creating a name whose tombstone is at 2^56.
 - A forged page with two fields of one name can be read, edited and removed. `alter` exits with 2.
+  That name means the first of them, but a `reset` that names no field resets both.
 - An erase count stops at 2^56 too. A command that would pass that exits with 2, and saves nothing.
