@@ -107,7 +107,7 @@ pub fn Area.latest(self, cells: [u8]) -> [u8]? {
 
 // The first slot after the newest patch that can take `data`. A slot that a power cut left half
 // written is passed over only if it has a zero where the data needs a one.
-fn Area.free_slot(self, cells: [u8], data: [u8]) -> Size? {
+pub fn Area.free_slot(self, cells: [u8], data: [u8]) -> Size? {
   require @end <= cells.size
   claim if result is some(slot) {
     @used(cells) <= slot < @slots() and can_become(@data(cells, slot), data)

@@ -46,6 +46,20 @@ pub spec fn Field.has_room_for(self, cells: [u8], value: u32) -> Bool {
     or (@kind is :counter and 0 < step <= @tally().slots() - @tally().used(cells))
 }
 
+// Whether an update would fit in place. It may, even in a slot that a power cut left half written.
+pub fn Field.can_take(self, cells: [u8], value: u32) -> Bool {
+  require @end <= cells.size
+
+  tallied = @tally().used(cells)
+  step = Int(value) - Int(@value(cells))
+  step == 0 or match @kind {
+    :counter => 0 < step <= @tally().slots() - tallied
+      or @patches().free_slot(cells, (value -% u32(tallied)).le_bytes()) is not none
+    :flag => @patches().free_slot(cells, []) is not none
+    :color => @patches().free_slot(cells, value.le_bytes()[..3]) is not none
+  }
+}
+
 // Changes the value in place. Returns false, and writes nothing, if the room is used up.
 pub fn Field.update(self, edit chip: Chip, block: Size, value: u32) -> Bool fails PowerCut {
   require block < chip.blocks.size, @end <= chip.block_size, value <= @kind.max
@@ -56,6 +70,7 @@ pub fn Field.update(self, edit chip: Chip, block: Size, value: u32) -> Bool fail
   claim differ_only_in(old chip, chip, block, @at, @end)
   claim only_wrote(old chip, chip, block, was_cut: fails)
   claim if succeeds and @has_room_for((old chip).cells(block), value) { result }
+  claim if succeeds { result == @can_take((old chip).cells(block), value) }
 
   if value == @value(chip.cells(block)) { return true }
 
@@ -75,6 +90,7 @@ fn Field.update_counter(self, edit chip: Chip, block: Size, value: u32) -> Bool 
   claim differ_only_in(old chip, chip, block, @at, @end)
   claim only_wrote(old chip, chip, block, was_cut: fails)
   claim if succeeds and @has_room_for((old chip).cells(block), value) { result }
+  claim if succeeds { result == @can_take((old chip).cells(block), value) }
 
   tallied = @tally().used(chip.cells(block))
   step = Int(value) - Int(@value(chip.cells(block)))

@@ -5,7 +5,9 @@ const steps = Field { kind: :counter, base: 100, at: 0, split: 5, end: 14 }
 
 // Sets the counter, and returns how much of its tally and how many of its slots are then used.
 fn set_steps(edit chip: Chip, value: u32) -> (Int, Int)? {
-  if not steps.update(edit chip, 0, value) { return none }
+  fits = steps.can_take(chip.cells(0), value)
+  expect steps.update(edit chip, 0, value) == fits
+  if not fits { return none }
   expect steps.value(chip.cells(0)) == value
   (steps.tally().used(chip.cells(0)), steps.patches().used(chip.cells(0)))
 }
@@ -48,6 +50,14 @@ test "a flag flips eight times in a byte" {
   }
 
   expect flag.update(edit chip, 0, 1) and not flag.update(edit chip, 0, 0)
+}
+
+test "a half-written slot can take only a value that has its zeros" {
+  var chip = Chip.blank(1, 64)
+  color = Field { kind: :color, base: 7, at: 0, split: 0, end: 4 }
+  chip.power = Power.cut_after(5, seed: 0)
+  expect color.update(edit chip, 0, 1) fails PowerCut {}
+  expect color.can_take(chip.cells(0), 0) and not color.can_take(chip.cells(0), 0xff_ffff)
 }
 
 test "a field keeps its last finished update" (kind: Kind, updates: List<(u32, u8)>, seed: Int) {

@@ -272,26 +272,35 @@ pub fn Page.update(self, edit chip: Chip, block: Size, index: Size, value: u32) 
   claim differ_only_in(old chip, chip, block, @header_size, @size)
   claim only_wrote(old chip, chip, block, was_cut: fails)
   claim if succeeds and @fields[index].has_room_for(before, value) { result }
+  claim if succeeds { result == @fields[index].can_take(before, value) }
   claim if succeeds and not result { chip == old chip }
   claim if value == @fields[index].value(before) { succeeds and result and chip == old chip }
 
   @fields[index].update(edit chip, block, value)
 }
 
-// The page that replaces this one when the field at `index` has no room for `value`.
-pub fn Page.successor(self, cells: [u8], index: Size, value: u32) -> Page {
-  require cells.size == @size, index < @fields.size
-  claim result.size == @size and result.carries_on(self, cells, index, value)
-  claim result.gives_priority(self, cells, index)
+// A list of updates has an item for each field: its new value, or none if it keeps its own.
+pub fn Page.one_update(self, index: Size, value: u32) -> List<u32?> {
+  List.filled_by(@fields.size, i => if i == index { value } else { none })
+}
+
+// The page that replaces this one when the updates can't be made in place.
+pub fn Page.successor(self, cells: [u8], updates: [u32?]) -> Page {
+  require cells.size == @size, updates.size == @fields.size
+  claim result.size == @size and result.carries_on(self, cells, updates)
+  claim result.gives_priority(self, cells, updates)
   claim result.has_a_slot_for_each_field()
 
-  usages =
-    List.filled_by(@fields.size, i => usage.observe(@fields[i], cells, overflowed: i == index))
+  usages = List.filled_by(@fields.size, i => {
+    overflowed = updates[i] is some(value) and not @fields[i].can_take(cells, value)
+    usage.observe(@fields[i], cells, overflowed)
+  })
+
   rooms = layout.next_rooms(usages, usages.sum(observed => observed.room))
   entries = List.filled_by(@fields.size, i => {
     field = @fields[i]
     tally_size = usage.next_tally_size(field, cells, rooms[i])
-    base = if i == index { value } else { field.value(cells) }
+    base = updates[i] else field.value(cells)
     Entry {
       name: @header.entries[i].name,
       kind: field.kind,
@@ -305,10 +314,10 @@ pub fn Page.successor(self, cells: [u8], index: Size, value: u32) -> Page {
   Page.of(next, @size) catch _ { panic("a layout fills its page") }
 }
 
-// Whether this is the next generation of the same record, with the same fields. The one at `index`
-// starts at `value`, and every other at the value that it had in `cells`.
-pub spec fn Page.carries_on(self, was: Page, cells: [u8], index: Int, value: u32) -> Bool {
-  require cells.size == was.size
+// Whether this is the next generation of the same record, with the same fields. Each starts at its
+// update, or else at the value that it had in `cells`.
+pub spec fn Page.carries_on(self, was: Page, cells: [u8], updates: [u32?]) -> Bool {
+  require cells.size == was.size, updates.size == was.fields.size
 
   @header.record == was.header.record
     and @header.generation == was.header.generation + 1
@@ -316,27 +325,31 @@ pub spec fn Page.carries_on(self, was: Page, cells: [u8], index: Int, value: u32
     and every i, field in was.fields {
       @header.entries[i].name == was.header.entries[i].name
         and @fields[i].kind == field.kind
-        and @fields[i].base == if i == index { value } else { field.value(cells) }
+        and @fields[i].base == (updates[i] else field.value(cells))
     }
 }
 
 // Whether each field that used up its room in `was` keeps it. It also has to gain a slot's worth,
-// unless each field with room left is already within that much of its minimum. The field at
-// `overflowed` is the one that an update didn't fit in.
-pub spec fn Page.gives_priority(self, was: Page, cells: [u8], overflowed: Int) -> Bool {
-  require cells.size == was.size
+// unless each field with room left is already within that much of its minimum.
+pub spec fn Page.gives_priority(self, was: Page, cells: [u8], updates: [u32?]) -> Bool {
+  require cells.size == was.size, updates.size == was.fields.size
 
   @fields.size == was.fields.size and every i, field in was.fields {
-    if i == overflowed or usage.is_full(field, cells) {
+    if is_used_up(field, cells, updates[i]) {
       @fields[i].room() >= field.room()
         and (@fields[i].room() >= field.room() + field.kind.min_room
           or every j, other in was.fields {
-            j == overflowed
-              or usage.is_full(other, cells)
+            is_used_up(other, cells, updates[j])
               or @fields[j].room() - other.kind.min_room < field.kind.min_room
           })
     }
   }
+}
+
+spec fn is_used_up(field: Field, cells: [u8], update: u32?) -> Bool {
+  require field.end <= cells.size
+
+  usage.is_full(field, cells) or (update is some(value) and not field.can_take(cells, value))
 }
 
 pub fn declarations(plan: [Planned]) -> List<Declaration> {

@@ -50,11 +50,26 @@ test "a successor carries every value over, and gives the field that ran out mor
   expect page.update(edit chip, 0, 0, 7) and page.update(edit chip, 0, 1, 1)
   while page.update(edit chip, 0, 2, color) { color += 1 }
 
-  next = page.successor(chip.cells(0), 2, color)
+  next = page.successor(chip.cells(0), page.one_update(2, color))
   expect Page.read(next.image()) == next and next.header.generation == 1
   expect values(next, chip_with(next)) == [7, 1, color]
   expect next.fields[2].patches().slots() > page.fields[2].patches().slots()
   expect next.fields[0].room() < page.fields[0].room()
+}
+
+test "a successor takes several updates, and favors only a field whose own didn't fit" {
+  page = first_face(256)
+  var chip = chip_with(page), steps = u32(1000)
+  expect page.update(edit chip, 0, 1, 1) and page.update(edit chip, 0, 2, 7)
+  while page.update(edit chip, 0, 0, steps) { steps += 1000 }
+  expect not usage.is_full(page.fields[0], chip.cells(0))
+
+  next = page.successor(chip.cells(0), [0, none, 0])
+  expect values(next, chip_with(next)) == [0, 1, 0]
+  expect next.fields[0].room() > page.fields[0].room()
+
+  alone = page.successor(chip.cells(0), page.one_update(0, 0))
+  expect next.fields.map(field => field.room()) == alone.fields.map(field => field.room())
 }
 
 test "a tombstone is the next generation's header, with no fields" {

@@ -290,8 +290,9 @@ pub fn Store.set(edit self, block: Size, index: Size, value: u32) -> Size fails 
     (old @pages)[now_at] is none
       and @pages[now_at] is some(now)
       and @pages == (old @pages).with_item_at(now_at, now).with_item_at(block, none)
-      and now.carries_on(was, (old @chip).cells(block), index, value)
-      and now.gives_priority(was, (old @chip).cells(block), index)
+      and now.carries_on(was, (old @chip).cells(block), was.one_update(index, value))
+      and not was.fields[index].can_take((old @chip).cells(block), value)
+      and now.gives_priority(was, (old @chip).cells(block), was.one_update(index, value))
   }
 
   // No other record is touched, and no block is erased while it has a current page.
@@ -321,7 +322,8 @@ pub fn Store.set(edit self, block: Size, index: Size, value: u32) -> Size fails 
   if current.update(edit @chip, block, index, value) { return block }
 
   if current.header.generation == last_generation { fail Damaged { block } }
-  @install(current.successor(@chip.cells(block), index, value), replaces: block)
+  updates = current.one_update(index, value)
+  @install(current.successor(@chip.cells(block), updates), replaces: block)
 }
 
 // Makes the changes to the record that's in `block`, as one update. Returns the block that the
