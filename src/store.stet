@@ -326,6 +326,78 @@ pub fn Store.set(edit self, block: Size, index: Size, value: u32) -> Size fails 
   @install(current.successor(@chip.cells(block), updates), replaces: block)
 }
 
+// Sets the chosen fields of the record that's in `block` to zero, as one update. Returns the block
+// that the record is in afterward.
+pub fn Store.reset(edit self, block: Size, chosen: [Bool]) -> Size fails PowerCut | Damaged {
+  require block < @pages.size and @pages[block] is some(held) and chosen.size == held.fields.size
+  spec was = (old self).page(block)
+  spec before = (old @chip).cells(block)
+  spec now_at = if succeeds { result } else { block }
+
+  // If it finishes, they're all zero. Wherever the power fails, they all have their old values. The
+  // record's other fields keep theirs.
+  claim now_at < @pages.size
+    and @pages[now_at] is some(now)
+    and now.fields.size == was.fields.size
+    and every i in 0..was.fields.size {
+      now.fields[i].value(@chip.cells(now_at))
+        == if chosen[i] and succeeds { 0 } else { was.fields[i].value(before) }
+    }
+
+  // A record that moves does so as it would for a `set`, and no other record is touched.
+  claim if now_at == block {
+    @pages == old @pages
+  } else {
+    (old @pages)[now_at] is none
+      and @pages[now_at] is some(now)
+      and @pages == (old @pages).with_item_at(now_at, now).with_item_at(block, none)
+      and now.carries_on(was, before, zero_updates(chosen))
+      and now.gives_priority(was, before, zero_updates(chosen))
+  }
+
+  claim every other, held in old @pages {
+    held is none
+      or other == block
+      or (@pages[other] == held and @chip.blocks[other] == (old @chip).blocks[other])
+  }
+
+  claim @chip.blocks[block].erases == (old @chip).blocks[block].erases
+
+  // Only a failing supply can stop it, or a forged page that can't have a successor.
+  claim if old @chip.power is :steady { never fails PowerCut(_) }
+  claim if fails Damaged(_) {
+    was.header.generation == last_generation and @chip == old @chip
+  }
+
+  // If they're all zero already, no bits flip.
+  claim if (every i, field in was.fields { not chosen[i] or field.value(before) == 0 }) {
+    succeeds and @chip == old @chip
+  }
+
+  // If just one of them isn't, and its room can take a zero, it's changed there.
+  claim every index, only in was.fields {
+    if only.has_room_for(before, 0)
+        and (every i, field in was.fields {
+          i == index or not chosen[i] or field.value(before) == 0
+        }) {
+      now_at == block and Chip.erase never called
+    }
+  }
+
+  (current, cells) = (@page(block), @chip.cells(block))
+  changing = List.filled_by(chosen.size, i => chosen[i] and current.fields[i].value(cells) != 0)
+  first = changing.find(true) else return block
+  if not changing[first + 1..].has(true) { return @set(block, first, 0) }
+
+  // Each patch takes effect by its own mark, so only a new page can change several fields at once.
+  if current.header.generation == last_generation { fail Damaged { block } }
+  @install(current.successor(cells, zero_updates(chosen)), replaces: block)
+}
+
+fn zero_updates(chosen: [Bool]) -> List<u32?> {
+  chosen.map(is_chosen => if is_chosen { u32(0) } else { none })
+}
+
 // Makes the changes to the record that's in `block`, as one update. Returns the block that the
 // record is in afterward.
 pub fn Store.alter(edit self, block: Size, changes: [FieldChange]) -> Size

@@ -1,5 +1,6 @@
 import random
 import ./chip { Block }
+import ./kind { Kind }
 
 const face = [
   Declaration { name: "steps", kind: :counter },
@@ -265,6 +266,64 @@ test "a new field gets about the room that it would have in a new record" {
   store.create("b", face[1..])
   expect store.try_alter("b", [:add("steps", :counter)])
   expect store.rooms("b")[2] > store.rooms("a")[0] / 2
+}
+
+// Returns false if the power failed first.
+fn Store.try_reset(edit self, record: Str, chosen: [Bool]) -> Bool {
+  _ = @reset(@block_of(record), chosen) catch PowerCut(_) { return false }
+  true
+}
+
+test "a cut at any bit of a reset on a full chip leaves all the old values" {
+  var store = store_with(["a", "b"], blocks: 3, block_size: 74)
+  for color in 1..=5 { expect store.try_set("a", 2, u32(color)) }
+  expect store.try_set("a", 0, 3) and store.try_set("a", 1, 1) and store.try_set("b", 0, 77)
+  chosen = [each(false, true), each(false, true), each(false, true)]
+  wanted = List.filled_by(3, i => if chosen[i] { u32(0) } else { store.values("a")[i] })
+  for flips in 0..10_000 {
+    var trial = copy store
+    trial.set_power(Power.cut_after(flips, seed: flips))
+    is_saved = trial.try_reset("a", chosen)
+    trial = trial.restarted()
+    expect trial.erases().sum() <= store.erases().sum() + 1
+    if not is_saved {
+      expect trial.values("a") == [3, 1, 5] and trial.try_reset("a", chosen)
+    }
+
+    expect trial.restarted().values("a") == wanted and trial.restarted().values("b") == [77, 0, 0]
+    if is_saved { return }
+  }
+
+  panic("the reset never finished")
+}
+
+test "a reset flips no bits if its fields are zero, even by a patch" {
+  var store = store_with(["a"], blocks: 2, block_size: 128)
+  expect store.try_set("a", 0, 3) and store.try_set("a", 0, 0) and store.try_set("a", 2, 7)
+  before = copy store.chip.blocks
+  expect store.try_reset("a", [true, true, false]) and store.chip.blocks == before
+}
+
+test "a reset that changes one field writes just what a set would" {
+  index = each(0..3)
+  var store = store_with(["a"], blocks: 2, block_size: 100)
+  for _ in 0..200 {
+    expect store.try_set("a", index, 1)
+    var by_set = copy store
+    expect store.try_reset("a", [true, true, true]) and by_set.try_set("a", index, 0)
+    expect store.chip.blocks == by_set.chip.blocks
+  }
+
+  expect store.erases().sum() > 0
+}
+
+test "a reset's rewrite favors a field that used up its room, whether or not it's reset" {
+  var store = store_with(["a"], blocks: 2, block_size: 128)
+  for color in 1..=8 { expect store.try_set("a", 2, u32(color)) }
+  expect store.try_set("a", 0, 3) and store.try_set("a", 1, 1) and store.rooms("a") == [36, 1, 28]
+
+  expect store.try_reset("a", [true, true, each(false, true)])
+  expect store.rooms("a")[2] >= 28 + Kind.color.min_room and store.page(1).header.generation == 1
 }
 
 type Edit = step(u8) | jump(u32) | flip | paint(u32)
