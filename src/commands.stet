@@ -1,7 +1,7 @@
 // What the commands do to a store, in terms of names and text. Nothing here touches a file.
 import ./kind { Kind }
 import ./name { Name }
-import ./page { Declaration }
+import ./page { Declaration, Page }
 import ./plan { FieldChange, after_changes }
 import ./power { PowerCut }
 import ./store { AlterError, CreateError, Store }
@@ -154,6 +154,71 @@ pub fn remove(edit flash: Store, record: Str) {
   flash.remove(locate_record(flash, record))
 }
 
+// Sets the named fields to zero, or all of the record's if none is named.
+pub fn reset(edit flash: Store, record: Str, fields: [Text]) {
+  // If it finishes, those fields are zero. Every other value stays, in every record.
+  claim keeps_values(old flash, flash, but: record, is_changed: succeeds)
+  claim every field: Text {
+    value_of(flash, record, field)
+      == value_of(old flash, record, field)
+        .map(value => if succeeds and is_reset(field, fields) { u32(0) } else { value })
+  }
+
+  // The record keeps its fields' names, kinds and order.
+  claim (old flash).find(record).map(block => declared_in((old flash).page(block)))
+    == flash.find(record).map(block => declared_in(flash.page(block)))
+
+  // If the fields are all zero already, no bits flip.
+  claim if (old flash).find(record) is some(block)
+      and (every i, entry in (old flash).page(block).header.entries {
+        not is_reset(entry.name, fields) or (old flash).value(block, i) == 0
+      }) {
+    (succeeds or fails Refused(_)) and flash.chip == old flash.chip
+  }
+
+  claim (fails Refused(_))
+    == not ((old flash).find(record) is some(block)
+      and are_distinct_fields((old flash).page(block), fields))
+  claim if fails Refused(_) { flash.chip == old flash.chip }
+  claim if old flash.chip.power is :steady { never fails PowerCut(_) }
+
+  block = locate_record(flash, record)
+  _ = flash.reset(block, choose_fields(flash.page(block), fields))
+}
+
+spec fn is_reset(field: Str, named: [Text]) -> Bool {
+  named.is_empty() or any name in named { name == field }
+}
+
+spec fn declared_in(current: Page) -> List<Declaration> {
+  current.header.entries.map(entry => Declaration { name: entry.name, kind: entry.kind })
+}
+
+spec fn are_distinct_fields(current: Page, names: [Text]) -> Bool {
+  every at, name in names {
+    current.find_field(name) is not none and every earlier in 0..at { names[earlier] != name }
+  }
+}
+
+// Says of each of the page's fields whether it's to be reset.
+fn choose_fields(current: Page, names: [Text]) -> List<Bool> {
+  claim succeeds == are_distinct_fields(current, names)
+  claim if succeeds {
+    result.size == current.fields.size and every i, is_chosen in result {
+      is_chosen == (names.is_empty() or any name in names { current.find_field(name) == i })
+    }
+  }
+
+  var chosen = List.filled(current.fields.size, names.is_empty())
+  for name in names {
+    index = locate_field(current, name)
+    if chosen[index] { fail Refused { message: "{name} is named twice" } }
+    chosen[index] = true
+  }
+
+  chosen
+}
+
 pub fn get(flash: Store, record: Str, field: Str) -> Text {
   claim succeeds == (value_of(flash, record, field) is not none)
   claim if succeeds {
@@ -258,9 +323,13 @@ fn locate_record(flash: Store, record: Str) -> Size {
   flash.find(record) else fail Refused { message: "there's no record named {record}" }
 }
 
+fn locate_field(current: Page, field: Str) -> Size {
+  current.find_field(field)
+    else fail Refused { message: "{current.header.record} has no field named {field}" }
+}
+
 fn locate(flash: Store, record: Str, field: Str) -> Place {
   block = locate_record(flash, record)
-  index = flash.page(block).find_field(field)
-    else fail Refused { message: "{record} has no field named {field}" }
+  index = locate_field(flash.page(block), field)
   Place { block, index, kind: flash.page(block).fields[index].kind }
 }

@@ -35,7 +35,9 @@ type Command =
   | set(image: cli.File, record: Text, field: Text, value: Text, Supply)
   // add to a counter, by default 1
   | add(image: cli.File, record: Text, field: Text, amount: Text?, Supply)
-  // carry out the create, alter, remove, set and add lines on standard input
+  // set the named fields to zero, or all of the record's if none is named
+  | reset(image: cli.File, record: Text, fields: List<Text>, Supply)
+  // carry out the create, alter, remove, set, add and reset lines on standard input
   | run(image: cli.File, Supply)
   // print every value, and each block's erase count
   | show(image: cli.File)
@@ -71,6 +73,9 @@ fn run(command: Command) {
     })
     :add(file, record, field, amount, supply) => edit_store(file.path(), supply, (edit flash) => {
       commands.add(edit flash, record, field, amount else "1")
+    })
+    :reset(file, record, fields, supply) => edit_store(file.path(), supply, (edit flash) => {
+      commands.reset(edit flash, record, fields)
     })
     :run(file, supply) => {
       // This comes before the lock, so that a slow writer doesn't hold up other runs.

@@ -66,6 +66,11 @@ const refusals: List<(Text, Text)> = [
   ("alter w face rename:dark:night", "face needs 78 bytes, and a block has 77"),
   ("remove w clock", "there's no record named clock"),
   ("remove w a/b", "there's no record named a/b"),
+  ("reset w clock", "there's no record named clock"),
+  ("reset w face steps size", "face has no field named size"),
+  ("reset w face a/b steps steps", "face has no field named a/b"),
+  ("reset w face steps dark steps", "steps is named twice"),
+  ("reset w face dark dark size", "dark is named twice"),
 ]
 
 test "a request that's refused changes nothing" with scenarios {
@@ -151,6 +156,57 @@ test "an alter that ends where it began leaves the image, though a step was too 
   })
 }
 
+test "a reset zeroes the named fields, or all of them" with scenarios {
+  scenarios.run(main, autostart: false, () => {
+    _ = ok("format day.img")
+    lines = """
+      create today steps:counter floors:counter goal:flag accent:color
+      create face dark:flag hands:color laps:counter
+      add today steps 9412
+      add today steps 20
+      add today floors 11
+      set today goal on
+      set today accent ff8800
+      set face dark on
+      set face hands 112233
+      add face laps 40
+      reset face
+      add face laps 3
+
+      """
+    expect ok("run day.img", lines) == ""
+    expect run_command("reset day.img today --cut-after 40 --seed 2") == power_cut
+    expect ok("reset day.img today goal steps floors") == ""
+    expect ok("reset day.img today steps --cut-after 0") == ""
+    expect run_command("reset day.img today accent stairs")
+      == failure(1, "today has no field named stairs")
+    expect run_command("reset day.img winter") == failure(1, "there's no record named winter")
+    expect run_command("run day.img", "add today steps 7\nreset today accent accent\n")
+      == failure(1, "line 2: accent is named twice")
+    expect ok("show day.img") == """
+      face dark off
+      face hands #000000
+      face laps 3
+      today steps 0
+      today floors 0
+      today goal off
+      today accent #ff8800
+      erases: 0 (0 0 0 0 0 0 0 0)
+
+      """
+  })
+}
+
+test "the order of a reset's names makes no difference to the image" with scenarios {
+  with_watch(() => {
+    _ = ok("run w", "add face steps\nset face dark on\nset face accent ff8800")
+    write_file("x", read_file_bytes("w") else panic("it exists"))
+    _ = ok("reset w face")
+    _ = ok("reset x face {each("steps dark accent", "accent steps dark")}")
+    expect read_file_bytes("x") == read_file_bytes("w")
+  })
+}
+
 test "a file that can't be used is reported" with scenarios {
   with_watch(() => {
     expect run_command("format w") == failure(2, `"w": it already exists`)
@@ -181,7 +237,11 @@ test "a forged page at the last generation isn't replaced by one that can't be r
     set_generation(edit forged[33..110], header.last_generation)
     write_file("w", forged)
 
-    lines = each("set face accent 000001\nset face accent 000002", "alter face drop:dark")
+    lines = each(
+      "set face accent 000001\nset face accent 000002",
+      "alter face drop:dark",
+      "add face steps\nset face dark on\nreset face",
+    )
     expect run_command("run w", lines) == failure(2, "block 0 is damaged, and not by a power cut")
     expect read_file_bytes("w") == forged
   })
@@ -200,8 +260,10 @@ test "a tombstone, and the record after it, stop at the last generation too" wit
   })
 }
 
-test "a forged page that repeats a field's name can be removed, but not altered" with scenarios {
+test "a forged page that repeats a field's name can be reset or removed, but not altered"
+    with scenarios {
   with_watch(() => {
+    _ = ok("set w face accent ff8800")
     _ = ok("alter w face rename:accent:tint")
     var forged = read_file_bytes("w") else panic("it exists")
     var twins = header.read(forged[110..]) else panic("the block has a page")
@@ -212,6 +274,11 @@ test "a forged page that repeats a field's name can be removed, but not altered"
     expect run_command("alter w face drop:dark")
       == failure(2, "block 1 is damaged, and not by a power cut")
     expect read_file_bytes("w") == forged
+
+    _ = ok("run w", "set face dark on\nreset face dark")
+    expect ok("show w").contains("face dark off\nface dark #ff8800\n")
+    _ = ok("reset w face")
+    expect ok("show w").contains("face dark off\nface dark #000000\n")
     _ = ok("run w", "set face dark on\nremove face")
   })
 }

@@ -37,9 +37,10 @@ fn run_line(edit flash: Store, line: [u8]) {
     }
     ["alter", record, ..] => commands.alter(edit flash, record, words[2..])
     ["remove", record] => commands.remove(edit flash, record)
+    ["reset", record, ..] => commands.reset(edit flash, record, words[2..])
     else => fail Refused {
       message: "expected set RECORD FIELD VALUE, add RECORD FIELD [AMOUNT], create RECORD FIELDS"
-        + ", alter RECORD CHANGES or remove RECORD",
+        + ", alter RECORD CHANGES, remove RECORD or reset RECORD [FIELDS]",
     }
   }
 }
