@@ -525,6 +525,15 @@ test "whatever fails, a record is altered or removed whole or not at all" with s
   })
 }
 
+test "whatever fails, a reset zeroes all of its fields or none" with scenarios {
+  set_time_limit(120s)
+  stage = each(Stage.all)
+  with_watch(() => {
+    set_up(stage)
+    check_all_or_nothing("reset w face", reads: read_all)
+  })
+}
+
 test "a record is kept though its image's format stopped before syncing the folder" with scenarios {
   scenarios.run(main, autostart: false, () => {
     scenarios.set_disk_fault(:error_after(1))
@@ -586,10 +595,12 @@ table Concurrent | arguments: Str {
   rewrite        | "set w face accent ff8800"
   alter          | "alter w face drop:steps add:steps:counter"
   remove         | "remove w face"
+  reset          | "reset w face"
   show           | "show w"
 }
 
 test "two commands at once act as if one ran after the other" with scenarios {
+  set_time_limit(120s)
   (first, second) = (each(Concurrent.all), each(Concurrent.all))
   with_watch(() => {
     set_up(:erased_spare)

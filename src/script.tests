@@ -36,6 +36,7 @@ fn Model.after(self, line: Str) -> Model? {
     "remove" => return next
     "create" => for word in words[2..] { cells = try changed(cells, "add:{word}") }
     "alter" => for word in words[2..] { cells = try changed(cells, word) }
+    "reset" => cells = try zeroed(cells, words[2..])
     else => {
       at = try cells.find_where(cell => cell.name == words[2])
       cells[at].value = try cells[at].kind.parse(words[3])
@@ -63,6 +64,15 @@ fn changed(take cells: List<Cell>, change: Str) -> List<Cell>? {
   cells
 }
 
+fn zeroed(cells: [Cell], names: [Str]) -> List<Cell>? {
+  if cells.count(cell => names.has(cell.name)) != names.size { return none }
+  cells.map(cell => if names.is_empty() or names.has(cell.name) {
+    Cell { ..cell, value: 0 }
+  } else {
+    cell
+  })
+}
+
 fn Model.shown(self) -> Text {
   var text = ""
   for record in @records.keys().sorted() {
@@ -77,11 +87,12 @@ fn Model.shown(self) -> Text {
 // There are few names, so that each is removed or dropped and used again many times.
 fn random_line(edit rng: random.Rng, records: Size) -> Text {
   (record, kind) = ("r{rng.below(records)}", Kind.all[rng.below(3)])
-  match rng.below(16) {
+  match rng.below(18) {
     0 => "remove {record}"
     1 | 2 => "create {record} f0:{kind.name} f{rng.below(4)}:counter"
     3..=8 =>
       "alter {record} " + List.filled_by(1 + rng.below(3), _ => random_change(edit rng)).join(" ")
+    9 | 10 => "reset {record} " + List.filled_by(rng.below(3), _ => "f{rng.below(4)}").join(" ")
     else => "set {record} f{rng.below(4)} {kind.format(u32.wrap(rng.next()) & kind.max)}"
   }
 }
@@ -98,7 +109,7 @@ test "a long history of lines and cuts agrees with the model" {
   (blocks, block_size) = each((2, 64), (3, 80), (4, 70), (7, 64))
   var rng = random.new(blocks), model = Model { blocks, block_size }
   var flash = Store.mount(Chip.blank(blocks, block_size))
-  for _ in 0..6000 {
+  for _ in 0..7000 {
     line = random_line(edit rng, records: blocks + 1)
     (wanted, before) = (model.after(line), copy flash.chip.blocks)
     flips = rng.below(if rng.chance(0.5) { 4 } else { 700 })

@@ -35,3 +35,10 @@ grep -q 'the flash is full' err
 [ "$(wc -l < shown)" -eq $((3100 + 1000 + 3093 * 3 + 1)) ]
 grep -qx 'wide f1 4294967295' shown
 grep -qx 'wide n100000 off' shown
+
+# One reset names all but one of the wide record's fields, and another names none.
+"$PROGRAM" reset big wide n100000 $(seq -f 'f%g' 3100 -1 21) $(seq -f 'f%g' 2 19)
+[ "$("$PROGRAM" show big | grep '^wide .* [1-9]')" = 'wide f1 4294967295' ]
+
+printf 'add wide f2\nreset wide\nadd wide f3100 7\n' | "$PROGRAM" run big
+[ "$("$PROGRAM" show big | grep '^wide .* [1-9]')" = 'wide f3100 7' ]
