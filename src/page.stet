@@ -286,7 +286,7 @@ pub fn Page.one_update(self, index: Size, value: u32) -> List<u32?> {
 
 // The page that replaces this one when the updates can't be made in place.
 pub fn Page.successor(self, cells: [u8], updates: [u32?]) -> Page {
-  require cells.size == @size, updates.size == @fields.size
+  require cells.size == @size, updates.size == @fields.size, not @is_tombstone()
   claim result.size == @size and result.carries_on(self, cells, updates)
   claim result.gives_priority(self, cells, updates)
   claim result.has_a_slot_for_each_field()
