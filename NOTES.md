@@ -41,9 +41,9 @@ The rest:
 - In an `alter`, every field gets its minimum room, and then the staying fields that had used up
   theirs are served first. If they can't all keep what they had, they share the loss in proportion.
   A new field counts as idle, with the room that `create` would have given it.
-- A `reset` ignores the fields that are at zero already. If that leaves one, it's the same as a `set`
-  of that field. If it leaves more, it's one rewrite, even if they all have room, since a cut between
-  two patches would break rule 7. A field whose zero wouldn't have fitted counts as used up.
+- A `reset` ignores the fields that are at zero already. If that leaves one, it's the same as a
+  `set` of that field. If it leaves more, it's one rewrite, even if they all have room, since a cut
+  between two patches would break rule 7. A field whose zero wouldn't have fitted counts as used up.
 - If several of a `reset`'s names are at fault, its message gives the first.
 - `remove` writes a tombstone, which is a page with no fields, to a spare. The tombstone's own block
   is a spare again once every older page with that name has been erased.

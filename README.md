@@ -38,7 +38,8 @@ Twenty thousand color changes cost ten erases, and the color ends up with most o
 | `get IMAGE RECORD FIELD` | Prints a value |
 | `set IMAGE RECORD FIELD VALUE` | Sets a counter to a number, a flag to `on` or `off`, or a color to six hex digits |
 | `add IMAGE RECORD FIELD [AMOUNT]` | Adds to a counter, by default 1 |
-| `run IMAGE` | Carries out `create`, `alter`, `remove`, `set` and `add` lines from standard input, written without IMAGE |
+| `reset IMAGE RECORD [FIELD...]` | Puts the named fields back to 0, off or #000000, or all of the record's if none is named |
+| `run IMAGE` | Carries out `create`, `alter`, `remove`, `set`, `add` and `reset` lines from standard input, written without IMAGE |
 | `show IMAGE` | Prints every value, and the erase counts in total and for each block |
 | `layout IMAGE` | Prints each field's room, and how much of it is used |
 
@@ -47,9 +48,13 @@ zero, and the fields that stay keep their kinds, values and order:
 
     $ ./flashrec alter watch.img face drop:dark rename:accent:tint add:hands:color
 
-`create`, `alter`, `remove`, `set`, `add` and `run` take `--cut-after N`, which cuts the power once N
-bits have flipped, even in the middle of a write or an erase. `--seed` picks which of that
-operation's bits they are.
+A `reset` is one update too, however many fields it changes:
+
+    $ ./flashrec reset watch.img face steps tint
+
+`create`, `alter`, `remove`, `set`, `add`, `reset` and `run` take `--cut-after N`, which cuts the
+power once N bits have flipped, even in the middle of a write or an erase. `--seed` picks which of
+that operation's bits they are.
 
 The exit code is 0 when the work is saved, 1 for a request that's refused, 2 for a wrong command line
 or a file that can't be used, standard output included, and 3 for a power cut.
@@ -63,6 +68,8 @@ or a file that can't be used, standard output included, and 3 for a power cut.
   erased for another page.
 - A chip of N blocks holds N − 1 records, and each has to fit in one block. A record needs 17 bytes,
   plus 16 for each counter, 11 for each flag and 14 for each color, plus the length of every name.
+- A `reset` that changes two or more fields rewrites the page, so that a cut can't leave it half
+  done. That can cost an erase, even if every field has room.
 - Idle records never move, so on a full chip one busy record wears out two blocks while the rest
   stay new.
 - The simulated chip counts the erases. A real chip could only keep an estimate.
@@ -81,15 +88,19 @@ They hold after any number of cuts.
 - An update that finishes gives its field the new value, and one that the power interrupts leaves
   the old value. Every other field of every record keeps its own. `set`, `add` and `get` are proved
   to do this for the record and field that they name.
-- That's also what is read once the power is back. However an update, a create, an alter or a removal
-  ends, the cells that it leaves can be mounted, and give the same pages and values that the store
-  held.
+- A `reset` that finishes leaves each of its fields at zero, and `add` counts on from there. One
+  that's cut leaves all the old values. The record keeps its fields' names, kinds and order, and
+  every other field of every record keeps its value. If its fields were all zero, no bits flip. It's
+  refused just when the record or a named field is missing, or a field is named twice.
+- That's also what is read once the power is back. However an update, a reset, a create, an alter or
+  a removal ends, the cells that it leaves can be mounted, and give the same pages and values that
+  the store held.
 - Mounting takes each record's whole page with the highest generation, unless that page says that
   the record was removed. It writes nothing, and no bytes in the cells can make it panic.
 - A page that's written in full reads back, header and all. One whose header an interrupted write or
   erase left with extra ones is never taken for whole.
-- A record that an update moves keeps its name and its fields' names, kinds and values. Its
-  generation rises by one, and its old block becomes a spare.
+- A record that an update or a reset moves keeps its name, its fields' names and kinds, and the
+  values that weren't edited. Its generation rises by one, and its old block becomes a spare.
 - In that new page, a field that used up its room has lost no bytes. It gains at least a slot's
   worth, unless every field with room left ends up within that much of its minimum.
 - Every field of a new page has at least one patch slot.
@@ -107,10 +118,10 @@ They hold after any number of cuts.
 - A valid request is carried out unless the power fails, even on a full chip, and one that's refused
   flips no bits. The exceptions are forged pages: one at the last generation can't be followed by
   another of its name, and one that repeats a field's name can't be altered.
-- An update that fits in a blank slot or in its counter's tally erases nothing, and any other edit
-  erases at most once. A block is erased only if no spare can take the new page as it is, never
-  while the chip has a blank block, and never while it holds a current page. The least worn spare is
-  taken, of those that need no erase if any.
+- A change to one field's value that fits in a blank slot or in its counter's tally erases nothing,
+  and any other edit erases at most once. A block is erased only if no spare can take the new page
+  as it is, never while the chip has a blank block, and never while it holds a current page. The
+  least worn spare is taken, of those that need no erase if any.
 - An erase adds one to its block's count once it has begun, and nothing else changes a count.
 - A command that edits only succeeds after a save, which syncs each change that it's given before
   the next.
