@@ -81,65 +81,76 @@ or a file that can't be used, standard output included, and 3 for a power cut.
   4,000 lines took 254 MB with a record that fills a 64 KB block.
 
 ## What's proved
-These are about the simulated chip, where a cut leaves each bit as it was or as it was going to be.
-They hold after any number of cuts.
+These rules are about the simulated chip in memory, and not the image file. They hold after any
+number of power cuts, where a cut leaves each bit as it was or as it was going to be. They don't
+cover other damage (see Limits), or a command that's stopped by a check at run time (see below).
 
-- No write needs a zero to become a one.
-- An update that finishes gives its field the new value, and one that the power interrupts leaves
-  the old value. Every other field of every record keeps its own. `set`, `add` and `get` are proved
-  to do this for the record and field that they name.
-- A `reset` that finishes leaves each of its fields at zero, and `add` counts on from there. One
-  that's cut leaves all the old values. The record keeps its fields' names, kinds and order, and
-  every other field of every record keeps its value. If its fields were all zero, no bits flip. It's
-  refused just when the record or a named field is missing, or a field is named twice.
-- That's also what is read once the power is back. However an update, a reset, a create, an alter or
-  a removal ends, the cells that it leaves can be mounted, and give the same pages and values that
-  the store held.
-- Mounting takes each record's whole page with the highest generation, unless that page says that
-  the record was removed. It writes nothing, and no bytes in the cells can make it panic.
-- A page that's written in full reads back, header and all. One whose header an interrupted write or
-  erase left with extra ones is never taken for whole.
-- A record that an update or a reset moves keeps its name, its fields' names and kinds, and the
-  values that weren't edited. Its generation rises by one, and its old block becomes a spare.
-- In that new page, a field that used up its room has lost no bytes. It gains at least a slot's
-  worth, unless every field with room left ends up within that much of its minimum.
-- Every field of a new page has at least one patch slot.
-- A new record has the declared fields, all at zero, and a create that's cut leaves no record.
-- An `alter` that finishes leaves just the fields that its changes give. Those that stay keep their
-  kinds, values and order, and new ones are zero. If the record already was just so, no bits flip.
-  Otherwise its generation rises by one.
-- In an altered page, a staying field that had used up its room loses bytes only if every other that
-  hadn't is at its minimum, and it gains as in any rewrite.
-- A `remove` that finishes leaves no such record. An `alter` or a `remove` that's cut leaves the old
-  record, and neither touches any other.
+**Edits**
+- `set` and `add` give the named field its new value, and `get` reads it.
+- `reset` leaves each of its fields at zero, and `add` counts on from there.
+- `set`, `add` and `reset` keep the record's field names, kinds and order, and every other value.
+- `create` makes a record with the declared fields, all at zero.
+- `alter` leaves just the fields that its changes give. Those that stay keep their kinds, values and
+  order, and new ones are zero.
+- `remove` leaves no such record.
+- No edit changes another record.
 - A record appears only by a `create` of its name, and a field only by a `create` or an `alter` that
   names it. So nothing that was removed or dropped comes back.
-- A create is refused for lack of a block only when a chip of N blocks has N − 1 records.
-- A valid request is carried out unless the power fails, even on a full chip, and one that's refused
-  flips no bits. The exceptions are forged pages: one at the last generation can't be followed by
-  another of its name, and one that repeats a field's name can't be altered.
-- A change to one field's value that fits in a blank slot or in its counter's tally erases nothing,
-  and any other edit erases at most once. A block is erased only if no spare can take the new page
-  as it is, never while the chip has a blank block, and never while it holds a current page. The
-  least worn spare is taken, of those that need no erase if any.
+- A `set`, a `reset` or an `alter` that would change nothing flips no bits.
+
+**Power cuts**
+- An edit that's cut leaves the record as it was, with all its old values. A `create` that's cut
+  leaves no record.
+- Whether an edit finishes or is cut, the chip can be read when the power is back, and gives the
+  same records and values.
+- A page that was written in full reads back. One whose header was left half written or half erased
+  is never taken for whole.
+- A record is read from its newest whole page, unless that page says that it was removed. Finding
+  those pages writes nothing, and no bytes on the chip can make that search crash.
+
+**Refusals**
+- A refused edit flips no bits.
+- While the power stays on, a valid edit is carried out, even on a full chip. The only exceptions
+  are two kinds of forged page, which NOTES.md describes.
+- `reset` is refused just when the record or a named field is missing, or a field is named twice.
+- `create` is refused for lack of a block only when a chip of N blocks has N − 1 records.
+
+**Erases**
+- No write needs a zero to become a one.
+- A `set`, an `add` or a `reset` erases nothing if it changes just one field, and the change fits in
+  a blank patch slot or in the counter's tally. Any other edit erases at most once.
+- A block is erased only if no spare can take the new page as it is. So none is erased while the
+  chip has a blank block.
+- A block is never erased while it holds a record's current page.
+- A rewrite takes the least worn spare that needs no erase, or else the least worn spare. The
+  record's old block becomes a spare, and its count of rewrites rises by one.
 - An erase adds one to its block's count once it has begun, and nothing else changes a count.
-- A command that edits only succeeds after a save, which syncs each change that it's given before
-  the next.
+
+**Room**
+
+A field has used up its room if an update didn't fit in it, or if all its patch slots and tally bits
+are used. Priority is proved in bytes, so a counter may still end up with fewer slots.
+- When a `set`, an `add` or a `reset` rewrites the page, a field that used up its room loses no
+  bytes. It gains at least a slot's worth, unless no field that had room left can spare that much.
+- In an `alter` it gains in the same way. It may also lose bytes, but only once all the fields that
+  hadn't used up their room are at their minimum.
+- Every field of a new page has at least one patch slot.
 
 ## What's only tested
-The proofs stop at the chip in memory, and at values as numbers.
-
-- That the image file holds the chip's cells and erase counts, and so that a saved update is never
+- That the image file holds the chip's bits and erase counts, and so that a saved update is never
   lost. The tests include kills, power losses and disk failures of the real machine, edits that
-  follow a command that failed, and several runs at once.
-- The command line, scripts, exit codes, what `show` and `layout` print, and turning text into
-  values, declarations and changes, and values back into text.
-- That the bytes are in the format that saved images have, that the rest of a layout and a
-  counter's split between tally and slots follow the use, and that wear is spread over time.
+  follow a command that failed, and several runs at once. Just the order of the steps is proved: an
+  edit succeeds only after a save, and a save syncs each change that it's given before the next.
+- The command line, scripts, exit codes, and what `show` and `layout` print. That includes
+  `--cut-after` cutting at the right bit, and a refused script saving none of its lines.
+- Turning text into values, declarations and changes, and values back into text.
+- That the bytes are in the format that saved images have.
+- That the rest of a page's space, and a counter's split between tally and slots, follow the use,
+  and that wear is spread over time.
 
 ## What's checked at run time
-That a new layout exactly fills its page, and the ranges of indexes and numbers. A failed check
-stops the command before it saves anything. The proofs about an edit cover those that aren't stopped.
+That a new layout exactly fills its page, and that indexes and numbers are in range. A failed check
+stops the command before it saves anything. It isn't proved that these checks always pass.
 
 ## How it's built
 src/store.stet is the place to start. It rests on page.stet, field.stet and area.stet for edits in
