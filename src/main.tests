@@ -470,6 +470,19 @@ test "a script with a mistake changes nothing" with scenarios {
   })
 }
 
+test "a script whose last line has no newline changes nothing" with scenarios {
+  with_watch(() => {
+    _ = ok("set w face accent ff8800")
+    before = read_file_bytes("w")
+    for last in ["reset face", "set face steps 94", "# midni", " "] {
+      expect run_command("run w", "add face steps 7\n\n{last}")
+        == failure(1, "line 3: it has no newline, so the script may have been cut short")
+    }
+
+    expect ok("run w", "") == "" and read_file_bytes("w") == before
+  })
+}
+
 test "a cut in a script keeps the lines before it" with scenarios {
   with_watch(() => {
     expect run_command("run w --cut-after 2", "add face steps 2\n".repeat(4))
