@@ -138,3 +138,29 @@ test "a long history of lines and cuts agrees with the model" {
 
   expect flash.chip.blocks.all(block => block.erases > 50)
 }
+
+// The lines of a script that a blank chip of two small blocks accepts.
+fn accepted_lines(seed: Int) -> List<Text> {
+  var rng = random.new(seed), model = Model { blocks: 2, block_size: 64 }
+  var lines: List<Text> = ["# a day", ""]
+  while lines.size < 8 {
+    line = random_line(edit rng, records: 1)
+    model = model.after(line) else continue
+    lines.push(line)
+  }
+
+  lines + ["# the end"]
+}
+
+test "wherever a script is cut short, no part of a line is carried out" (seed: Int) {
+  line_end = each("\n", "\r\n")
+  whole = accepted_lines(seed).map(line => line + line_end).join("")
+  for size in 0..=whole.size {
+    start = whole.bytes[..size]
+    if size == 0 or start.ends_with("\n") {
+      expect blocks_after(start) succeeds
+    } else {
+      expect blocks_after(start) fails Refused { .. }
+    }
+  }
+}
