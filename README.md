@@ -52,6 +52,8 @@ A `reset` is one update too, however many fields it changes:
 
     $ ./flashrec reset watch.img face steps tint
 
+Every line of a script needs its newline, even a last one that's a comment.
+
 `create`, `alter`, `remove`, `set`, `add`, `reset` and `run` take `--cut-after N`, which cuts the
 power once N bits have flipped, even in the middle of a write or an erase. `--seed` picks which of
 that operation's bits they are.
@@ -77,6 +79,7 @@ or a file that can't be used, standard output included, and 3 for a power cut.
   still lose a slot to its tally.
 - `get` and `show` never write. After a kill or a failed disk they can print an update that was never
   reported as saved, and that a power loss would still undo. The next edit makes it last.
+- A script that's cut short just after a newline looks whole, and is carried out.
 - A script is held in memory until it ends. That's up to two blocks for each page that it writes:
   4,000 lines took 254 MB with a record that fills a 64 KB block.
 

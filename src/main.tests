@@ -199,7 +199,7 @@ test "a reset zeroes the named fields, or all of them" with scenarios {
 
 test "the order of a reset's names makes no difference to the image" with scenarios {
   with_watch(() => {
-    _ = ok("run w", "add face steps\nset face dark on\nset face accent ff8800")
+    _ = ok("run w", "add face steps\nset face dark on\nset face accent ff8800\n")
     write_file("x", read_file_bytes("w") else panic("it exists"))
     _ = ok("reset w face")
     _ = ok("reset x face {each("steps dark accent", "accent steps dark")}")
@@ -238,9 +238,9 @@ test "a forged page at the last generation isn't replaced by one that can't be r
     write_file("w", forged)
 
     lines = each(
-      "set face accent 000001\nset face accent 000002",
-      "alter face drop:dark",
-      "add face steps\nset face dark on\nreset face",
+      "set face accent 000001\nset face accent 000002\n",
+      "alter face drop:dark\n",
+      "add face steps\nset face dark on\nreset face\n",
     )
     expect run_command("run w", lines) == failure(2, "block 0 is damaged, and not by a power cut")
     expect read_file_bytes("w") == forged
@@ -254,7 +254,7 @@ test "a tombstone, and the record after it, stop at the last generation too" wit
     set_generation(edit forged[33..110], header.last_generation - generations_left)
     write_file("w", forged)
 
-    expect run_command("run w", "remove face\ncreate face dark:flag")
+    expect run_command("run w", "remove face\ncreate face dark:flag\n")
       == failure(2, "block {block} is damaged, and not by a power cut")
     expect read_file_bytes("w") == forged
   })
@@ -275,11 +275,11 @@ test "a forged page that repeats a field's name can be reset or removed, but not
       == failure(2, "block 1 is damaged, and not by a power cut")
     expect read_file_bytes("w") == forged
 
-    _ = ok("run w", "set face dark on\nreset face dark")
+    _ = ok("run w", "set face dark on\nreset face dark\n")
     expect ok("show w").contains("face dark off\nface dark #ff8800\n")
     _ = ok("reset w face")
     expect ok("show w").contains("face dark off\nface dark #000000\n")
-    _ = ok("run w", "set face dark on\nremove face")
+    _ = ok("run w", "set face dark on\nremove face\n")
   })
 }
 
@@ -293,7 +293,7 @@ test "an erase count at its limit isn't replaced by one that can't be read" with
     forged.store_le64(17, last_count_code)
     write_file("w", forged)
 
-    expect run_command("run w", "add face steps\nset face accent 000004")
+    expect run_command("run w", "add face steps\nset face accent 000004\n")
       == failure(2, "block 0's erase count can't go any higher")
     expect read_file_bytes("w") == forged
   })
@@ -420,7 +420,7 @@ test "a removed record is unknown, and its name and space can be used again" wit
 
     _ = ok("create w face steps:counter")
     expect ok("show w") == "face steps 0\nerases: 1 (1 0)\n"
-    _ = ok("run w", "remove face\ncreate clock dark:flag")
+    _ = ok("run w", "remove face\ncreate clock dark:flag\n")
     expect ok("show w") == "clock dark off\nerases: 3 (2 1)\n"
   })
 }
@@ -443,7 +443,7 @@ test "a script's lines are carried out in order" with scenarios {
     _ = ok("format x")
     _ = ok(
       "run x",
-      "# a day\r\ncreate f n:counter c:color\n\nadd f n 7\nset f n 2\n add\tf n\nset f c #0a0b0c",
+      "# a day\r\ncreate f n:counter c:color\n\nadd f n 7\nset f n 2\n add\tf n\nset f c #0a0b0c\n",
     )
     expect ok("show x").starts_with("f n 3\nf c #0a0b0c\n")
   })
@@ -451,7 +451,7 @@ test "a script's lines are carried out in order" with scenarios {
 
 test "a script's comment may be in Latin-1" with scenarios {
   with_watch(() => {
-    expect run_command("run w", concat(["# caf", [0xe9], "\nadd face steps"])) == CommandResult {}
+    expect run_command("run w", concat(["# caf", [0xe9], "\nadd face steps\n"])) == CommandResult {}
     expect ok("get w face steps") == "1\n"
   })
 }
@@ -459,12 +459,12 @@ test "a script's comment may be in Latin-1" with scenarios {
 test "a script with a mistake changes nothing" with scenarios {
   with_watch(() => {
     before = read_file_bytes("w")
-    expect run_command("run w", "add face steps\nset face dark yes")
+    expect run_command("run w", "add face steps\nset face dark yes\n")
       == failure(1, "line 2: dark is a flag, so it takes on or off")
-    expect run_command("run w", "create a/b c:flag")
+    expect run_command("run w", "create a/b c:flag\n")
       == failure(1, "line 1: a/b can't be a record's name")
-    expect run_command("run w", [0xff]) == failure(1, "line 1: it isn't UTF-8")
-    expect run_command("run w", "set face dark").stderr
+    expect run_command("run w", [0xff, '\n']) == failure(1, "line 1: it isn't UTF-8")
+    expect run_command("run w", "set face dark\n").stderr
       .starts_with("flashrec: line 1: expected set")
     expect read_file_bytes("w") == before
   })

@@ -9,9 +9,14 @@ import ./store { Damaged, Store }
 pub data CutAtLine { line_number: Int }
 
 pub fn run(edit flash: Store, script: [u8]) fails Refused | CutAtLine | Damaged {
-  for index, line in script.lines() {
-    line_number = index + 1
-    run_line(edit flash, line) catch failure {
+  var rest = script, line_number = 0
+  while not rest.is_empty() {
+    line_number += 1
+    {
+      (line, after) = cut_line(rest)
+      run_line(edit flash, line)
+      rest = after
+    } catch failure {
       match failure {
         Refused(refused) => fail Refused { message: "line {line_number}: {refused.message}" }
         PowerCut(_) => fail CutAtLine { line_number }
@@ -19,6 +24,13 @@ pub fn run(edit flash: Store, script: [u8]) fails Refused | CutAtLine | Damaged 
       }
     }
   }
+}
+
+// Returns the first line without its end, and all that follows it.
+fn cut_line(script: [u8]) -> ([u8], [u8]) {
+  (line, some(rest)) = script.cut('\n')
+    else fail Refused { message: "it has no newline, so the script may have been cut short" }
+  (line.strip_suffix("\r") else line, rest)
 }
 
 fn run_line(edit flash: Store, line: [u8]) {

@@ -117,7 +117,7 @@ test "a long history of lines and cuts agrees with the model" {
 
     is_idle = wanted is none or wanted == model
     {
-      run(edit flash, line)
+      run(edit flash, "{line}\n")
       model = wanted else panic("{line} should be refused")
     } catch failure {
       expect if wanted is none { failure is Refused(_) } else { failure is CutAtLine(_) }
