@@ -483,6 +483,27 @@ test "a script whose last line has no newline changes nothing" with scenarios {
   })
 }
 
+test "a script may begin with one byte order mark" with scenarios {
+  with_watch(() => {
+    _ = ok("run w", "\u{feff}")
+    _ = ok("run w", "\u{feff}add face steps\r\n")
+    for start in ["\u{feff}\u{feff}", "\n\u{feff}"] {
+      expect run_command("run w", "{start}add face steps\n").exit_code == 1
+    }
+
+    expect ok("get w face steps") == "1\n"
+  })
+}
+
+test "a script with a stray carriage return is refused" with scenarios {
+  with_watch(() => {
+    for lines in ["# day\radd face steps 1\n", "# day\radd face steps 1\r", "#\r", "\r\r\n"] {
+      expect run_command("run w", lines)
+        == failure(1, "line 1: it has a carriage return with no newline after it")
+    }
+  })
+}
+
 test "a cut in a script keeps the lines before it" with scenarios {
   with_watch(() => {
     expect run_command("run w --cut-after 2", "add face steps 2\n".repeat(4))
