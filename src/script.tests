@@ -164,3 +164,25 @@ test "wherever a script is cut short, no part of a line is carried out" (seed: I
     }
   }
 }
+
+test "a script means the same with either line end, and after a byte order mark" (seed: Int) {
+  var rng = random.new(seed)
+  lines = accepted_lines(seed)[each(0..=2)..].map(line => line + "\n")
+  mixed = lines.map(line => if rng.chance(0.5) { line.replace("\n", "\r\n") } else { line })
+  expect blocks_after(each("", "\u{feff}") + mixed.join("")) == blocks_after(lines.join(""))
+}
+
+test "a carriage return is refused anywhere but just before a newline" (seed: Int) {
+  whole = accepted_lines(seed).map(line => line + "\n").join("")
+  for at in 0..=whole.size {
+    (before, after) = (whole[..at], whole[at..])
+    if after.starts_with("\n") { continue }
+    message = "line {before.count("\n") + 1}: it has a carriage return with no newline after it"
+    _ = blocks_after("{before}\r{after}") catch Refused(refused) {
+      expect refused.message == message
+      continue
+    }
+
+    panic("a carriage return was accepted at byte {at}")
+  }
+}
