@@ -52,7 +52,8 @@ A `reset` is one update too, however many fields it changes:
 
     $ ./flashrec reset watch.img face steps tint
 
-Every line of a script needs its newline, even a last one that's a comment.
+Every line of a script has to end with LF or CR LF, and may have no other CR, even if it's a comment.
+One UTF-8 byte order mark at the start is skipped.
 
 `create`, `alter`, `remove`, `set`, `add`, `reset` and `run` take `--cut-after N`, which cuts the
 power once N bits have flipped, even in the middle of a write or an erase. `--seed` picks which of

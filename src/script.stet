@@ -8,8 +8,10 @@ import ./store { Damaged, Store }
 // The lines before this one have been carried out.
 pub data CutAtLine { line_number: Int }
 
+const byte_order_mark = "\u{feff}"
+
 pub fn run(edit flash: Store, script: [u8]) fails Refused | CutAtLine | Damaged {
-  var rest = script, line_number = 0
+  var rest = script.strip_prefix(byte_order_mark) else script, line_number = 0
   while not rest.is_empty() {
     line_number += 1
     {
@@ -28,9 +30,15 @@ pub fn run(edit flash: Store, script: [u8]) fails Refused | CutAtLine | Damaged 
 
 // Returns the first line without its end, and all that follows it.
 fn cut_line(script: [u8]) -> ([u8], [u8]) {
-  (line, some(rest)) = script.cut('\n')
+  (start, after) = script.cut('\n')
+  line = if after is none { start } else { start.strip_suffix("\r") else start }
+  if line.has('\r') {
+    fail Refused { message: "it has a carriage return with no newline after it" }
+  }
+
+  rest = after
     else fail Refused { message: "it has no newline, so the script may have been cut short" }
-  (line.strip_suffix("\r") else line, rest)
+  (line, rest)
 }
 
 fn run_line(edit flash: Store, line: [u8]) {

@@ -11,7 +11,7 @@ fn blocks_after(script: [u8]) -> List<Block> {
 }
 
 test "a comment changes nothing, whatever is in it" (comment: List<u8>) {
-  line = concat([each("#", " \t#"), comment.filter(byte => byte != '\n'), "\n"])
+  line = concat([each("#", " \t#"), comment.filter(byte => byte is not '\n' | '\r'), "\n"])
   expect blocks_after(concat([line, "create f n:counter\n", line, "add f n\n", line]))
     == blocks_after("create f n:counter\nadd f n\n")
 }
