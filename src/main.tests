@@ -504,6 +504,49 @@ test "a script with a stray carriage return is refused" with scenarios {
   })
 }
 
+test "a new name that begins with a dash is refused as any bad name is" with scenarios {
+  with_watch(() => {
+    _ = ok("format x")
+    _ = ok("create x face dark:flag")
+    before = read_file_bytes("x")
+    for (arguments, input) in [
+      ("create x -- @@ a:flag", ""),
+      ("create x -- clock @@:flag", ""),
+      ("alter x face add:@@:flag", ""),
+      ("alter x face rename:dark:@@ rename:@@:night", ""),
+      ("run x", "create @@ a:flag\n"),
+    ] {
+      bad = run_command(arguments, input)
+      expect run_command(arguments.replace("@@", "-h"), input.replace("@@", "-h"))
+        == CommandResult { ..bad, stderr: bad.stderr.replace("@@", "-h") }
+    }
+
+    expect read_file_bytes("x") == before
+  })
+}
+
+test "a night's scripts are saved whole or refused" with scenarios {
+  scenarios.run(main, autostart: false, () => {
+    _ = ok("format night.img")
+    lines = "\u{feff}create face steps:counter goal-met:flag accent:color\r\n# day\r\n\r\n"
+      + "set face steps 500\r\nset face goal-met on\nset face accent ff8800\r\n"
+    expect ok("run night.img", lines) == ""
+    for (arguments, input, message) in [
+      ("run night.img", "add face steps 7\nreset face", "newline"),
+      ("run night.img", "add face steps 7\n\n# midni", "line 3"),
+      ("run night.img", "# day\radd face steps 1\r", "carriage return"),
+      ("alter night.img face rename:goal-met:--", "", "rename:goal-met:--"),
+      ("run night.img", "add face steps 7\ncreate draft -h:counter\n", "line 2"),
+    ] {
+      outcome = run_command(arguments, input)
+      expect (outcome.exit_code, outcome.stdout) == (1, "") and outcome.stderr.contains(message)
+    }
+
+    expect ok("show night.img")
+      == "face steps 500\nface goal-met on\nface accent #ff8800\nerases: 0 (0 0 0 0 0 0 0 0)\n"
+  })
+}
+
 test "a cut in a script keeps the lines before it" with scenarios {
   with_watch(() => {
     expect run_command("run w --cut-after 2", "add face steps 2\n".repeat(4))
