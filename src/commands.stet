@@ -40,6 +40,9 @@ spec fn keeps_values(before: Store, after: Store, but: Str, is_changed: Bool) ->
   }
 }
 
+// Whether the command line takes this word for a name, even with no `--` before it.
+spec fn is_operand(word: Str) -> Bool { word.size > 0 and word[0] != '-' }
+
 // Each field is given as NAME:KIND.
 pub fn create(edit flash: Store, record: Name, fields: [Text]) {
   // The new record's fields are all zero, and they only exist if it finishes.
@@ -57,6 +60,12 @@ pub fn create(edit flash: Store, record: Name, fields: [Text]) {
   claim if succeeds {
     flash.find(record) is some(block)
       and flash.page(block).is_new(record, fields.map(field => parse_declaration(field)))
+  }
+
+  // None of its names can be taken for an option.
+  claim if succeeds and flash.find(record) is some(block) {
+    is_operand(record)
+      and every entry in flash.page(block).header.entries { is_operand(entry.name) }
   }
 
   claim if fails Refused(_) { parse_declaration failed or Store.create failed }
@@ -99,6 +108,13 @@ pub fn alter(edit flash: Store, record: Str, texts: [Text]) {
       and flash.find(record) is some(block)
       and flash.page(block)
         .follows(flash.chip.cells(block), fields, was, (old flash).chip.cells(was_at))
+  }
+
+  // It gains no name that can be taken for an option.
+  claim every field: Text {
+    is_operand(field)
+      or value_of(flash, record, field) is none
+      or value_of(old flash, record, field) is not none
   }
 
   claim if fails { flash.pages == old flash.pages }
