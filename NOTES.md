@@ -49,7 +49,9 @@ The rest:
   is a spare again once every older page with that name has been erased.
 - A name that's created again counts its rewrites on from the last page with that name that's still
   on the chip, tombstones included, or from 0 if there's none.
-- A name is 1 to 255 ASCII letters, digits, dashes or underscores.
+- A name is 1 to 255 ASCII letters, digits, dashes or underscores. A name that begins with a dash
+  counts as new, and is refused, even if the same `alter` has just dropped or renamed it. A bad
+  record's name on `create`'s command line exits with 2, and any other bad name with 1.
 - A chip has 2 to 4,096 blocks of 64 to 65,536 bytes. Each record takes one block, and one block
   always stays a spare. `format` never overwrites a file.
 - A rewrite takes the least worn spare that needs no erase, or else the least worn spare.

@@ -52,6 +52,13 @@ A `reset` is one update too, however many fields it changes:
 
     $ ./flashrec reset watch.img face steps tint
 
+A new name can't begin with a dash. If an older image has such a name, use it in a script, or put `--`
+before the record's name and after any options. `alter` can rename such a field:
+
+    $ ./flashrec add old.img -- face -h 12
+    $ ./flashrec reset old.img -- face --
+    $ ./flashrec alter old.img face rename:-h:hours
+
 Every line of a script has to end with LF or CR LF, and may have no other CR, even if it's a comment.
 One UTF-8 byte order mark at the start is skipped.
 

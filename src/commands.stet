@@ -1,6 +1,6 @@
 // What the commands do to a store, in terms of names and text. Nothing here touches a file.
 import ./kind { Kind }
-import ./name { Name }
+import ./name { Name, NewName, is_operand }
 import ./page { Declaration, Page }
 import ./plan { FieldChange, after_changes }
 import ./power { PowerCut }
@@ -40,11 +40,8 @@ spec fn keeps_values(before: Store, after: Store, but: Str, is_changed: Bool) ->
   }
 }
 
-// Whether the command line takes this word for a name, even with no `--` before it.
-spec fn is_operand(word: Str) -> Bool { word.size > 0 and word[0] != '-' }
-
 // Each field is given as NAME:KIND.
-pub fn create(edit flash: Store, record: Name, fields: [Text]) {
+pub fn create(edit flash: Store, record: NewName, fields: [Text]) {
   // The new record's fields are all zero, and they only exist if it finishes.
   claim every any_record: Text {
     every field: Text {
@@ -89,7 +86,7 @@ pub fn create(edit flash: Store, record: Name, fields: [Text]) {
 
 fn parse_declaration(text: Str) -> Declaration {
   (field, kind_name) = text.cut(':')
-  if Name.of(field) is some(name)
+  if NewName.of(field) is some(name)
       and kind_name is some(word)
       and Kind.from_name(word) is some(kind) {
     return Declaration { name, kind }
@@ -147,10 +144,10 @@ pub fn alter(edit flash: Store, record: Str, texts: [Text]) {
 
 fn parse_change(text: Str) -> FieldChange {
   match text.split(':').list() {
-    ["add", field, word] if Name.of(field) is some(name) and Kind.from_name(word) is some(kind) =>
-      :add(name, kind)
+    ["add", field, word]
+      if NewName.of(field) is some(name) and Kind.from_name(word) is some(kind) => :add(name, kind)
     ["drop", field] if Name.of(field) is some(name) => :drop(name)
-    ["rename", field, word] if Name.of(field) is some(from) and Name.of(word) is some(to) =>
+    ["rename", field, word] if Name.of(field) is some(from) and NewName.of(word) is some(to) =>
       :rename(from, to)
     else => fail Refused {
       message: "{text} should be add:NAME:counter, add:NAME:flag, add:NAME:color, drop:NAME"

@@ -7,7 +7,7 @@ import system
 import ./chip { BlockSize, Chip }
 import ./commands { Refused }
 import ./image { BlockCount, CountTooHigh, NotAnImage }
-import ./name { Name }
+import ./name { NewName }
 import ./power { Power, PowerCut }
 import ./report
 import ./script { CutAtLine }
@@ -24,7 +24,7 @@ type Command =
   // make the image of a blank chip
   | format(image: cli.File, Geometry)
   // add a record, with each field as NAME:counter, NAME:flag or NAME:color
-  | create(image: cli.File, record: Name, fields: List<Text>, Supply)
+  | create(image: cli.File, record: NewName, fields: List<Text>, Supply)
   // change a record's fields, by add:NAME:KIND, drop:NAME and rename:OLD:NEW
   | alter(image: cli.File, record: Text, changes: List<Text>, Supply)
   // remove a record

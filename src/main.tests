@@ -525,6 +525,30 @@ test "a new name that begins with a dash is refused as any bad name is" with sce
   })
 }
 
+test "an old image's names that begin with a dash work in a script, or after --" with scenarios {
+  with_watch(() => {
+    var saved = read_file_bytes("w") else panic("it exists")
+    var dashed = header.read(saved[33..110]) else panic("the block has a page")
+    dashed.record = "--help"
+    dashed.entries[0].name = "-h"
+    dashed.entries[1].name = "--"
+    dashed.entries[2].name = "highlight"
+    saved[33..][..dashed.size()].copy_from(dashed.sealed())
+    write_file("w", saved)
+
+    _ = ok("run w", "add --help -h 5\nset --help -- on\nset --help highlight ff8800\n")
+    _ = ok("add w -- --help -h")
+    expect ok("get w -- --help --") == "on\n"
+    _ = ok("reset w -- --help --")
+    _ = ok("alter w -- --help rename:-h:h")
+    expect ok("show w") == "--help h 6\n--help -- off\n--help highlight #ff8800\nerases: 0 (0 0)\n"
+
+    _ = ok("alter w -- --help drop:--")
+    _ = ok("remove w -- --help")
+    expect ok("show w") == "erases: 2 (1 1)\n"
+  })
+}
+
 test "a night's scripts are saved whole or refused" with scenarios {
   scenarios.run(main, autostart: false, () => {
     _ = ok("format night.img")

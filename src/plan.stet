@@ -1,9 +1,9 @@
 // Works out which fields a record has after a list of changes, and where each one's value is from.
 import ./header { Entry, Malformed }
 import ./kind { Kind }
-import ./name { Name }
+import ./name { Name, NewName, is_operand }
 
-pub type FieldChange = add(Name, Kind) | drop(Name) | rename(from: Name, to: Name)
+pub type FieldChange = add(NewName, Kind) | drop(Name) | rename(from: Name, to: NewName)
 
 // `source` is the field's index before the changes, or none if it's new.
 pub data Planned { name: Name, kind: Kind, source: Size? }
@@ -15,6 +15,12 @@ pub type Conflict = missing(Name) | in_use(Name)
 pub spec fn after_changes(entries: [Entry], changes: [FieldChange]) -> List<Planned>? {
   claim if result is some(fields) {
     keeps_kinds(fields, entries) and (has_twin_fields(entries) or are_in_order(fields))
+  }
+
+  claim if result is some(fields) {
+    every field in fields {
+      is_operand(field.name) or any entry in entries { entry.name == field.name }
+    }
   }
 
   last = changes.last() else return unchanged(entries)

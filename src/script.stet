@@ -1,7 +1,7 @@
 // Runs many edits in one go. A script has one on each line, as on the command line but with no
 // image.
 import ./commands { Refused }
-import ./name { Name }
+import ./name { NewName }
 import ./power { PowerCut }
 import ./store { Damaged, Store }
 
@@ -52,7 +52,7 @@ fn run_line(edit flash: Store, line: [u8]) {
     ["add", record, field] => commands.add(edit flash, record, field, "1")
     ["add", record, field, amount] => commands.add(edit flash, record, field, amount)
     ["create", record, ..] => {
-      name = Name.of(record) else fail Refused { message: "{record} can't be a record's name" }
+      name = NewName.of(record) else fail Refused { message: "{record} can't be a record's name" }
       commands.create(edit flash, name, words[2..])
     }
     ["alter", record, ..] => commands.alter(edit flash, record, words[2..])
