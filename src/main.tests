@@ -691,6 +691,42 @@ test "what a command reports as saved lasts, wherever the one before it stopped"
   })
 }
 
+test "a script that the disk stops says at which line" with scenarios {
+  with_watch(() => {
+    _ = ok("format x")
+    _ = ok("create x f s:counter")
+    scenarios.main_host().edit_disk(disk => { disk.syncs_before_failure = 42 })
+    outcome = run_command("run x", "add f s\n".repeat(100))
+    expect outcome.exit_code == 2
+    expect outcome.stderr.starts_with(
+      `flashrec: stopped at line 41, which may or may not be saved: "x": `
+    )
+  })
+}
+
+// Starts a script on a disk that takes ten seconds for each sync.
+fn start_slowly(arguments: Str, lines: Str) -> scenarios.HostProcess {
+  scenarios.set_disk_fault(:slow(10s))
+  process = start_command(arguments)
+  process.type_text(lines)
+  process.close_input()
+  process
+}
+
+test "a script that Ctrl-C stops says at which line, even if it's pressed twice" with scenarios {
+  with_watch(() => {
+    process = start_slowly("run w", "add face steps\n".repeat(8))
+    for pause in [42s, 2s] {
+      scenarios.wait(pause)
+      process.signal(:int)
+    }
+
+    expect process.wait_for_exit(10s) == 130
+    expect process.stderr() == "flashrec: stopped at line 4, which isn't saved\n"
+    expect ok("get w face steps") == "3\n"
+  })
+}
+
 table Concurrent | arguments: Str {
   add            | "add w face steps 2"
   rewrite        | "set w face accent ff8800"
