@@ -4,6 +4,7 @@ import server/scenarios {
   CommandResult, check_all_or_nothing, check_concurrent, read_file_bytes, run_command,
   start_command, write_file,
 }
+import unix
 import ./chip
 import ./header
 
@@ -724,6 +725,98 @@ test "a script that Ctrl-C stops says at which line, even if it's pressed twice"
     expect process.wait_for_exit(10s) == 130
     expect process.stderr() == "flashrec: stopped at line 4, which isn't saved\n"
     expect ok("get w face steps") == "3\n"
+  })
+}
+
+// These tally, patch, rewrite, erase and do nothing. Each edit leaves values that no other does.
+const day: List<Text> = [
+  "# a day\n",
+  "add face steps\n",
+  "set face accent 000001\n",
+  "\n",
+  "set face accent 000001\n",
+  "set face accent 000002\n",
+  "alter face drop:dark\n",
+  "reset face\n",
+  "remove face\n",
+  "create clock dark:flag\n",
+  "# the end\n",
+]
+
+fn values_in(image_name: Str) -> Text { ok("show {image_name}").cut_text("erases").0 }
+
+// What "w" would hold after each number of the day's lines, from none to all.
+fn values_through_day() -> List<Text> {
+  write_file("x", read_file_bytes("w") else panic("it exists"))
+  var values: List<Text> = [values_in("x")]
+  for line in day {
+    _ = ok("run x", line)
+    values.push(values_in("x"))
+  }
+
+  values
+}
+
+fn stopped_line(stderr: Str) -> Int {
+  rest = stderr.strip_prefix("flashrec: stopped at line ") else panic("no line is named")
+  rest.cut(',').0.to_int() else panic("the line has no number")
+}
+
+test "wherever the disk fails, a script has saved what it says" with scenarios {
+  (operation, is_sync) = (each(0..48), each(false, true))
+  with_watch(() => {
+    values = values_through_day()
+    machine = scenarios.main_host()
+    machine.edit_disk(disk => {
+      if is_sync {
+        disk.syncs_before_failure = operation
+      } else {
+        disk.failing_changes = [operation]
+      }
+    })
+
+    outcome = run_command("run w", day.join(""))
+    var allowed = values[day.size..]
+    if outcome != CommandResult {} {
+      line = stopped_line(outcome.stderr)
+      expect outcome.exit_code == 2 and outcome.stderr.contains("may or may not be saved")
+      allowed = values[line - 1..=line]
+
+      // The last operation is past the script's end, so all of them have been tried.
+      expect operation < 47
+    }
+
+    expect allowed.has(values_in("w"))
+    machine.edit_disk(disk => disk.restart(operation))
+    expect allowed.has(values_in("w"))
+  })
+}
+
+test "whenever a signal comes, a script stops promptly and has saved what it says" with scenarios {
+  signal = each(unix.SignalKind.int, :term, :hup)
+
+  // The first sync is the folder's, and saving the day takes 20 more.
+  syncs = each(0..=20)
+  with_watch(() => {
+    values = values_through_day()
+    process = start_slowly("run w", day.join(""))
+    scenarios.wait(10s * syncs + 5s)
+    process.signal(signal)
+
+    // No line takes more than three syncs.
+    exit_code = process.wait_for_exit(30s)
+    scenarios.main_host().edit_disk(disk => disk.restart(0))
+    if syncs == 0 {
+      expect (process.stderr(), values_in("w")) == ("", values[0])
+    } else if exit_code == 0 {
+      expect (process.stderr(), values_in("w")) == ("", values[day.size])
+      return
+    } else {
+      line = stopped_line(process.stderr())
+      expect values_in("w") == values[line - 1] and values[line] != values[line - 1]
+    }
+
+    expect exit_code == Int(signal.exit_code())
   })
 }
 
