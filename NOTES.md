@@ -59,6 +59,11 @@ The rest:
 - Each line of a script is its own update, so a cut keeps the lines before it. If any line is
   refused, none is saved, but lines after a cut aren't looked at. Blank lines and those that begin
   with # are skipped.
+- A signal stops a script at the next line that changes the chip, so if only comments or edits that
+  change nothing are left, it exits with 0. A second signal doesn't hurry it, and one that was ignored
+  at startup, as under nohup, stays ignored.
+- If the disk fails after a script's last change is saved, the last line is named, and it exits with 2.
+  If it fails while an earlier run's work is being made durable, line 1 is named.
 - A command that exits with 2 because the disk failed may still have saved its update.
 - Runs on the same image take turns.
 - A header that has too many zeros for its seal, or an impossible layout, makes the image unusable,

@@ -69,6 +69,12 @@ that operation's bits they are.
 The exit code is 0 when the work is saved, 1 for a request that's refused, 2 for a wrong command line
 or a file that can't be used, standard output included, and 3 for a power cut.
 
+If a disk failure, SIGINT, SIGTERM or SIGHUP stops `run` while it saves, it says "stopped at line N".
+Every line before N is saved, and none after it.
+- After a signal, line N isn't saved, so `tail -n +N` gives the rest of the script. `run` ends by that
+  signal, or exits with 0 if every line was saved. Before saving begins, a signal just ends it.
+- After a disk failure, line N may be saved or not, so look at its record before you go on.
+
 ## Limits
 - **Damage that no power cut made can go unnoticed, and bring back old data.** There's no checksum.
   One stray bit in a header can look like a power cut, and the record then silently goes back to an
@@ -88,6 +94,7 @@ or a file that can't be used, standard output included, and 3 for a power cut.
 - `get` and `show` never write. After a kill or a failed disk they can print an update that was never
   reported as saved, and that a power loss would still undo. The next edit makes it last.
 - A script that's cut short just after a newline looks whole, and is carried out.
+- A kill or a real power loss can't name the line at which it stopped a script.
 - A script is held in memory until it ends. That's up to two blocks for each page that it writes:
   4,000 lines took 254 MB with a record that fills a 64 KB block.
 

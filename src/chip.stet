@@ -57,6 +57,8 @@ pub spec fn Chip.has_a_blank_block(self) -> Bool {
   }
 }
 
+pub fn Chip.change_count(self) -> Size { @changes.size }
+
 // Returns what has happened since the last call, in order.
 pub fn Chip.take_changes(edit self) -> List<Change> { replace(edit @changes, []) }
 

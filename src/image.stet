@@ -21,6 +21,9 @@ pub data NotAnImage {}
 // A block has been erased more often than an image can say. Only a forged count gets that far.
 pub data CountTooHigh { block: Size }
 
+// The disk failed once this many changes had been saved. The next may be on it too, or partly so.
+pub data SaveFailed { saved: Size, reason: io.Error }
+
 const magic = "flashrec"
 const saving_at = 16
 const counts_at = 17
@@ -48,10 +51,15 @@ pub fn open_to_edit(path: Path) -> Image {
   file = io.open_to_write(path, create: false)
   file.lock()
   opened = Image.of(file)
-  if opened.read(saving_at, 1) != [0] { opened.make_durable() }
+  {
+    if opened.read(saving_at, 1) != [0] { opened.make_durable() }
 
-  // Whoever gave the file its name may have stopped before that was on the disk.
-  io.sync_parent(file_details.resolve_link(path))
+    // Whoever gave the file its name may have stopped before that was on the disk.
+    io.sync_parent(file_details.resolve_link(path))
+  } catch io.Error(reason) {
+    fail SaveFailed { saved: 0, reason }
+  }
+
   opened
 }
 
@@ -83,13 +91,27 @@ pub fn Image.read_chip(self) -> Chip {
 }
 
 pub fn Image.save(self, changes: [Change]) {
-  // Nothing is written until all before it is on the disk, and every change is when it returns.
+  claim if succeeds { Image.save_until returned changes.size }
+
+  _ = @save_until(changes, _ => false)
+}
+
+// Returns how many of the changes it has saved. Before each, it gives that number to `should_stop`.
+pub fn Image.save_until(self, changes: [Change], should_stop: fn(Size) -> Bool) -> Size {
+  // Nothing is written until all before it is on the disk, and all that it counts is when it
+  // returns.
   claim before io.File.write_at(_, _, _) {
     io.File.sync.calls.size == io.File.write_at.calls.size and io.File.sync never failed
   }
 
   claim if succeeds {
-    io.File.sync.calls.size == 1 + changes.size and io.File.sync never failed
+    result <= changes.size and io.File.sync.calls.size == 1 + result and io.File.sync never failed
+  }
+
+  // After a failure, all that it counts is on the disk, and at most one more write was begun.
+  claim if fails SaveFailed(failure) {
+    (failure.saved == 0 or io.File.sync.calls.size >= 1 + failure.saved)
+      and io.File.write_at.calls.size <= 2 + failure.saved
   }
 
   // A count that `read_chip` would refuse stops the save before anything is written.
@@ -99,17 +121,26 @@ pub fn Image.save(self, changes: [Change]) {
     }
   }
 
-  @overwrite(saving_at, [1])
-  for change in changes {
-    match change {
-      :cells(block, at, bytes) => @overwrite(@block_at(block) + at, bytes)
-      :erase_began(block, erases) =>
-        @overwrite(counts_at + 8 * block, to_gray(u64(erases)).le_bytes())
+  var saved: Size = 0
+  {
+    @overwrite(saving_at, [1])
+    while saved < changes.size and not should_stop(saved) {
+      match changes[saved] {
+        :cells(block, at, bytes) => @overwrite(@block_at(block) + at, bytes)
+        :erase_began(block, erases) =>
+          @overwrite(counts_at + 8 * block, to_gray(u64(erases)).le_bytes())
+      }
+
+      saved += 1
     }
+
+    // This needs no sync. If it's lost, the next run only takes more care than it has to.
+    @file.write_at(saving_at, [0])
+  } catch reason {
+    fail SaveFailed { saved, reason }
   }
 
-  // This needs no sync. If it's lost, the next run only takes more care than it has to.
-  @file.write_at(saving_at, [0])
+  saved
 }
 
 fn Image.overwrite(self, at: Size, bytes: [u8]) {

@@ -61,7 +61,7 @@ test "a crash while an erase is saved never leaves it uncounted" {
 
     flash.erase(0)
     Disk.power_loss_after = each(0..8)
-    opened.save(flash.take_changes()) catch io.Error(_) {}
+    opened.save(flash.take_changes()) catch SaveFailed(_) {}
   }
 
   Disk.restart(each(0..10))
@@ -74,7 +74,7 @@ test "a write that a failed sync lost is made durable before the next edit" {
   {
     opened = open_to_edit("chip")
     Disk.syncs_before_failure = 1
-    expect opened.save([:cells(0, 0, [0])]) fails io.Error { .. }
+    expect opened.save([:cells(0, 0, [0])]) fails SaveFailed { saved: 0, .. }
   }
 
   expect Disk.has_lost_writes()

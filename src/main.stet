@@ -3,12 +3,16 @@
 // Reads the command line, runs one command on the store in an image file, and reports how it ended.
 import cli
 import io
+import sockets
 import system
-import ./chip { BlockSize, Chip }
+import unix { SignalKind }
+import ./chip { BlockSize, Change, Chip }
 import ./commands { Refused }
-import ./image { BlockCount, CountTooHigh, NotAnImage }
+import ./image { BlockCount, CountTooHigh, Image, NotAnImage, SaveFailed }
+import ./interrupts { Interrupts }
 import ./name { NewName }
 import ./power { Power, PowerCut }
+import ./progress { Progress }
 import ./report
 import ./script { CutAtLine }
 import ./store { Damaged, Store }
@@ -16,8 +20,8 @@ import ./store { Damaged, Store }
 // The rules about when a block may be erased are on `install`, so nothing else may erase one.
 claim never uses Chip.erase except [Store.install]
 
-// An image is only edited through a store, and saved by one function.
-claim never uses image.open_to_edit except [edit_store]
+// An image is only edited through a store, by the two functions that claim to save it.
+claim never uses image.open_to_edit except [edit_store, run_script]
 
 // Keeps records on a simulated flash chip, and erases only when it must.
 type Command =
@@ -56,6 +60,9 @@ data Supply {
 
 Command is cli.Cli
 
+// A script was stopped while it saved. Every line before this one is saved, and none after it.
+type Stopped = by_signal(line_number: Int, SignalKind) | by_disk(line_number: Int, io.Error)
+
 fn run(command: Command) {
   match command {
     :format(file, geometry) => image.create(file.path(), geometry.blocks, geometry.block_size)
@@ -77,11 +84,7 @@ fn run(command: Command) {
     :reset(file, record, fields, supply) => edit_store(file.path(), supply, (edit flash) => {
       commands.reset(edit flash, record, fields)
     })
-    :run(file, supply) => {
-      // This comes before the lock, so that a slow writer doesn't hold up other runs.
-      lines = io.read_stdin()
-      edit_store(file.path(), supply, (edit flash) => script.run(edit flash, lines))
-    }
+    :run(file, supply) => run_script(file.path(), supply)
     :show(file) => print(report.values_and_erases(read_store(file.path())))
     :layout(file) => print(report.layouts(read_store(file.path())))
   }
@@ -91,31 +94,85 @@ fn print(text: Str) { io.with_stdout(add => add(text)) }
 
 fn read_store(path: Path) -> Store { Store.mount(image.load(path)) }
 
-// Every command that edits an image goes through here.
+fn mount(opened: Image, supply: Supply) -> Store {
+  var flash = Store.mount(opened.read_chip())
+  if supply.cut_after is some(flips) { flash.set_power(Power.cut_after(flips, supply.seed)) }
+  flash
+}
+
+// Every command that makes a single edit goes through here.
 fn edit_store(
   path: Path,
   supply: Supply,
-  change: fn(edit Store) fails Refused | PowerCut | CutAtLine | Damaged,
+  change: fn(edit Store) fails Refused | PowerCut | Damaged,
 ) {
   // It only succeeds once it has saved the chip's changes.
-  claim if succeeds { image.Image.save returned _ }
+  claim if succeeds { Image.save returned _ }
 
   opened = image.open_to_edit(path)
-  var flash = Store.mount(opened.read_chip())
-  if supply.cut_after is some(flips) { flash.set_power(Power.cut_after(flips, supply.seed)) }
-
+  var flash = mount(opened, supply)
   change(edit flash) catch failure {
-    // After a power cut the image keeps the half-finished work, as a chip would. After a refusal it
-    // keeps nothing, so a script with a mistake can be mended and run again.
-    if failure is PowerCut(_) | CutAtLine(_) { opened.save(flash.take_changes()) }
+    // After a power cut the image keeps the half-finished work, as a chip would.
+    if failure is PowerCut(_) { opened.save(flash.take_changes()) }
     fail failure
   }
 
   opened.save(flash.take_changes())
 }
 
+fn run_script(path: Path, supply: Supply) {
+  // It only succeeds once it has carried out every line, and saved the chip's changes.
+  claim if succeeds { script.run returned _ and save_lines returned _ }
+
+  // This comes before the lock, so that a slow writer doesn't hold up other runs.
+  lines = io.read_stdin()
+  opened = image.open_to_edit(path) catch SaveFailed(failure) {
+    fail Stopped.by_disk(1, failure.reason)
+  }
+
+  var flash = mount(opened, supply), progress = Progress()
+
+  // After a refusal nothing is saved, so a script with a mistake can be mended and run again.
+  script.run(edit flash, lines, edit progress) catch CutAtLine(cut) {
+    save_lines(opened, flash.take_changes(), progress, was_cut: true)
+    fail cut
+  }
+
+  save_lines(opened, flash.take_changes(), progress, was_cut: false)
+}
+
+fn save_lines(opened: Image, changes: [Change], progress: Progress, was_cut: Bool) {
+  claim if succeeds { Image.save_until returned changes.size }
+
+  interrupts = Interrupts.hold()
+  var received: SignalKind? = none
+  saved = opened.save_until(changes, so_far => {
+    if progress.is_between_lines(so_far) { received = interrupts.next() }
+    received is not none
+  }) catch SaveFailed(failure) {
+    fail Stopped.by_disk(progress.line_at(failure.saved), failure.reason)
+  }
+
+  // A signal in the last line is too late to stop anything, unless a power cut left that unsaved.
+  if was_cut and received is none { received = interrupts.next() }
+  if received is some(signal) { fail Stopped.by_signal(progress.line_at(saved), signal) }
+}
+
 fn report_error(exit_code: u8, message: Str) -> u8 {
   io.report(exit_code, "flashrec: {system.unquoted_line(message)}")
+}
+
+fn report_stop(stopped: Stopped) -> u8 {
+  match stopped {
+    :by_signal(line_number, signal) => {
+      exit_code =
+        report_error(signal.exit_code(), "stopped at line {line_number}, which isn't saved")
+      Signals.exit_with_signal(signal)
+      exit_code
+    }
+    :by_disk(line_number, reason) =>
+      report_error(2, "stopped at line {line_number}, which may or may not be saved: {reason}")
+  }
 }
 
 fn main() -> u8 {
@@ -124,6 +181,8 @@ fn main() -> u8 {
     return match failure {
       Refused(refused) => report_error(1, refused.message)
       io.Error(reason) => report_error(2, "{reason}")
+      SaveFailed(unsaved) => report_error(2, "{unsaved.reason}")
+      Stopped(stopped) => report_stop(stopped)
       NotAnImage(_) => report_error(2, "that file isn't a flash image")
       CountTooHigh(worn) => report_error(2, "block {worn.block}'s erase count can't go any higher")
       Damaged(damaged) =>

@@ -728,6 +728,17 @@ test "a script that Ctrl-C stops says at which line, even if it's pressed twice"
   })
 }
 
+test "a signal during a line that the power cuts still ends the script" with scenarios {
+  with_watch(() => {
+    process = start_slowly("run w --cut-after 2", "add face steps\n".repeat(8))
+    scenarios.wait(45s)
+    process.signal(:term)
+    expect process.wait_for_exit(10s) == 143
+    expect process.stderr() == "flashrec: stopped at line 3, which isn't saved\n"
+    expect ok("get w face steps") == "2\n"
+  })
+}
+
 // These tally, patch, rewrite, erase and do nothing. Each edit leaves values that no other does.
 const day: List<Text> = [
   "# a day\n",

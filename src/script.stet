@@ -3,6 +3,7 @@
 import ./commands { Refused }
 import ./name { NewName }
 import ./power { PowerCut }
+import ./progress { Progress }
 import ./store { Damaged, Store }
 
 // The lines before this one have been carried out.
@@ -10,10 +11,12 @@ pub data CutAtLine { line_number: Int }
 
 const byte_order_mark = "\u{feff}"
 
-pub fn run(edit flash: Store, script: [u8]) fails Refused | CutAtLine | Damaged {
+pub fn run(edit flash: Store, script: [u8], edit progress: Progress)
+    fails Refused | CutAtLine | Damaged {
   var rest = script.strip_prefix(byte_order_mark) else script, line_number = 0
   while not rest.is_empty() {
     line_number += 1
+    progress.begin_line(flash.chip.change_count())
     {
       (line, after) = cut_line(rest)
       run_line(edit flash, line)

@@ -5,8 +5,8 @@ import ./power { Power }
 import ./report
 
 fn blocks_after(script: [u8]) -> List<Block> {
-  var flash = Store.mount(Chip.blank(2, 64))
-  run(edit flash, script)
+  var flash = Store.mount(Chip.blank(2, 64)), progress = Progress()
+  run(edit flash, script, edit progress)
   flash.chip.blocks
 }
 
@@ -117,7 +117,8 @@ test "a long history of lines and cuts agrees with the model" {
 
     is_idle = wanted is none or wanted == model
     {
-      run(edit flash, "{line}\n")
+      var progress = Progress()
+      run(edit flash, "{line}\n", edit progress)
       model = wanted else panic("{line} should be refused")
     } catch failure {
       expect if wanted is none { failure is Refused(_) } else { failure is CutAtLine(_) }
