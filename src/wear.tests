@@ -66,3 +66,87 @@ test "random edits of a crowded page take at most twice the first layout's rewri
   limit = 2 * rewrites_in_first_layout(flash, edits)
   expect rewrites(edit flash, edits) <= limit
 }
+
+table Sample    | kind: Kind | largest_step: Size {
+  colors        | :color     | 1
+  flags         | :flag      | 1
+  slow_counters | :counter   | 1
+  fast_counters | :counter   | 100
+}
+
+test "so do those of any kind and number of fields, even beside idle ones or after a burst" {
+  set_time_limit(120s)
+  (sample, block_size) = (each(Sample.all), each(128, 256, 512))
+  (idle_percent, burst) = each((0, 0), (25, 0), (0, 3000))
+  for fields in 2..block_size {
+    kinds = List.filled(fields, sample.kind)
+    if page.size_needed("f", declare(kinds)) > block_size { break }
+
+    var flash = new_store(kinds, block_size)
+    busy = fields - fields * idle_percent / 100
+
+    // There are enough edits to fill the page twenty times.
+    capacity = flash.page(0).fields
+      .sum(field => field.tally().slots() / sample.largest_step + field.patches().slots())
+    edits = random_edits(20 * capacity, busy, sample.largest_step, seed: fields)
+    limit = 2 * rewrites_in_first_layout(flash, edits)
+    _ = rewrites(edit flash, List.filled(burst, Edit { field: 0 }))
+    expect rewrites(edit flash, edits) <= limit
+  }
+}
+
+// `usual` is what following the latest use takes, with no allowance for chance.
+fn expect_within_a_quarter(taken: [Int], usual: [Int]) {
+  for i, count in taken { expect 4 * count <= 5 * usual[i] }
+}
+
+// Each field in turn is busy for so many edits. With the last, only one ever is.
+const spells: List<Size> = [1, 20, 200, 6000]
+
+test "fields that take turns, or are busy for a spell, still get the room that they need" {
+  (sample, fields, block_size, usual) = each(
+    (Sample.colors, 100, 4096, [7, 300, 59, 9]),
+    (Sample.colors, 30, 1024, [33, 494, 89, 38]),
+    (Sample.colors, 10, 512, [58, 539, 119, 57]),
+    (Sample.flags, 22, 512, [4, 5, 53, 5]),
+    (Sample.slow_counters, 8, 256, [13, 17, 57, 10]),
+    (Sample.fast_counters, 80, 4096, [12, 300, 59, 9]),
+  )
+  var rng = random.new(1)
+  taken = spells.map(spell => {
+    var flash = new_store(List.filled(fields, sample.kind), block_size)
+    edits = List.filled_by(6000, i => {
+      Edit { field: i / spell % fields, step: 1 + rng.below(sample.largest_step) }
+    })
+
+    rewrites(edit flash, edits)
+  })
+
+  expect_within_a_quarter(taken, usual)
+}
+
+// Of five counters, five flags and five colors, the first of each kind is the busiest.
+fn year_of_saves() -> List<Edit> {
+  var rng = random.new(365), edits = List<Edit>()
+  for _ in 0..365 * 100 {
+    rank = rng.below(1 + rng.below(5))
+    edits.push(match rng.below(20) {
+      0 => Edit { field: 5 + rank }
+      1 => Edit { field: 10 + rank }
+      2..=7 => Edit { field: rank }
+      else => Edit { field: 0, step: 1 + rng.below(200) }
+    })
+  }
+
+  edits
+}
+
+test "a watch's year of saves still gets the room that it needs" {
+  (kinds, edits) = (Kind.all.flat_map(kind => List.filled(5, kind)), year_of_saves())
+  taken = [512, 1024, 4096].map(block_size => {
+    var flash = new_store(kinds, block_size)
+    rewrites(edit flash, edits)
+  })
+
+  expect_within_a_quarter(taken, usual: [484, 149, 36])
+}
