@@ -33,6 +33,9 @@ The owner has decided these six:
 The rest:
 - A field has used up its room if an update didn't fit in it, or if all its slots and tally bits are
   used. Such fields are served first. The others share the rest, about half by their latest use.
+- But where four or more fields of one kind look equally busy, and edited in random order, their shares
+  are pooled and split evenly, still after priority. Such a counter's tally also gets the bytes that
+  make no whole slot. Runs like that should take at most twice the rewrites of the first layout.
 - A counter runs from 0 to 4,294,967,295, and an `add` that would pass that is refused. A rise of up
   to 33 goes in the tally and any other change in a patch slot, or in the other if that one is full.
 - A new field is 0, off or #000000. Setting a field to the value that it has flips no bits.

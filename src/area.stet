@@ -51,7 +51,7 @@ pub fn Area.marked_slots(self, cells: [u8]) -> List<Size> {
   require @end <= cells.size
 
   var marked = List<Size>()
-  for slot in 0..@slots() {
+  for slot in 0..@used(cells) {
     if @is_marked(cells, slot) { marked.push(slot) }
   }
 

@@ -1,8 +1,15 @@
 // Divides a page's space among its fields. All sizes are in bytes.
+import ./chance { Activity, find_equally_busy }
 import ./kind { Kind }
 
 // How a field used its room in the page that's being replaced.
-pub data Usage { kind: Kind, room: Size, used: Size, is_used_up: Bool } where kind.min_room <= room
+pub data Usage {
+  kind: Kind,
+  room: Size,
+  used: Size,
+  is_used_up: Bool,
+  activity: Activity = Activity {},
+} where kind.min_room <= room
 
 // With no use to go by, each field gets room for about the same number of patches.
 pub fn first_rooms(kinds: [Kind], space: Size) -> List<Size> {
@@ -45,12 +52,14 @@ pub fn next_rooms(usages: [Usage], space: Size) -> List<Size> {
   proof sum_le(usages, usage => usage.guaranteed_room(), usage => usage.room)
   if rooms.sum() > space { return squeezed_rooms(usages, space) }
 
-  fair = fair_shares(
+  var fair = fair_shares(
     space,
     before: usages.map(usage => usage.room),
     used: usages.map(usage => usage.used),
     guess: usages.map(usage => usage.kind.patch_bits()),
   )
+
+  for kind in Kind.all { fair = even_out(fair, among: equally_busy(usages, kind)) }
 
   var left: Size = space - rooms.sum()
   add_one_slot_each(usages, edit rooms, edit left)
@@ -144,6 +153,27 @@ pub fn fair_shares(space: Size, before: [Size], used: [Size], guess: [Size]) -> 
   by_use = divide(space / 2, if used.sum() > 0 { used } else { before })
   by_guess = divide(space / 16, guess)
   plus(plus(by_use, by_guess), divide(space - space / 2 - space / 16, before))
+}
+
+// Says of each field whether it's one of those of this kind whose use differs only by chance.
+pub fn equally_busy(usages: [Usage], kind: Kind) -> List<Bool> {
+  claim result.size == usages.size
+  claim every i, usage in usages { usage.kind == kind or not result[i] }
+
+  found = find_equally_busy(usages.filter(usage => usage.kind == kind).map(usage => usage.activity))
+  usages.map(usage => usage.kind == kind and found.includes(usage.activity))
+}
+
+// Pools some of the shares, and splits them evenly.
+fn even_out(shares: [Size], among: [Bool]) -> List<Size> {
+  require among.size == shares.size
+  claim result.size == shares.size and result.sum() == shares.sum()
+
+  weights = among.map(is_pooled => Size(if is_pooled { 1 } else { 0 }))
+  if weights.sum() == 0 { return shares }
+
+  kept = List.filled_by(shares.size, i => if among[i] { Size(0) } else { shares[i] })
+  plus(kept, divide(shares.sum() - kept.sum(), weights))
 }
 
 // Divides an amount in proportion to the weights, and loses none of it to rounding.

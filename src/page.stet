@@ -297,9 +297,14 @@ pub fn Page.successor(self, cells: [u8], updates: [u32?]) -> Page {
   })
 
   rooms = layout.next_rooms(usages, usages.sum(observed => observed.room))
+
+  // Of many equally busy counters, the one with the least room is likely to cause the next rewrite,
+  // so none of them can afford to waste a byte.
+  is_tight = layout.equally_busy(usages, :counter)
   entries = List.filled_by(@fields.size, i => {
     field = @fields[i]
-    tally_size = usage.next_tally_size(field, cells, rooms[i])
+    var tally_size = usage.next_tally_size(field, cells, rooms[i])
+    if is_tight[i] { tally_size = usage.with_spare_bytes(tally_size, rooms[i]) }
     base = updates[i] else field.value(cells)
     Entry {
       name: @header.entries[i].name,

@@ -1,6 +1,8 @@
 // Works out from a page's own bits how a field was used, so that nothing has to be stored for it.
+import ./chance { Activity }
 import ./field { Field, patch_number, suits_tally }
 import ./layout { Usage }
+import ./kind { Kind }
 
 // A field has used up its room if an update didn't fit in it, or if it has nothing left.
 pub fn observe(field: Field, cells: [u8], overflowed: Bool) -> Usage {
@@ -16,7 +18,29 @@ pub fn observe(field: Field, cells: [u8], overflowed: Bool) -> Usage {
     room,
     used: if is_used_up { room } else { bits.ceil_div(8) },
     is_used_up,
+    activity: activity(field, cells, overflowed),
   }
+}
+
+// An update that didn't fit counts as one more edit, of the field's average size.
+fn activity(field: Field, cells: [u8], overflowed: Bool) -> Activity {
+  require field.end <= cells.size
+
+  patch_bits = field.kind.patch_bits()
+  var seen = Activity {}
+  if field.kind is :counter {
+    for step in counter_steps(field, cells) {
+      seen.add(1, bits_each: if suits_tally(step) { step } else { patch_bits })
+    }
+  } else {
+    seen.add(field.patches().used(cells), bits_each: patch_bits)
+  }
+
+  if overflowed {
+    seen.add(1, bits_each: if seen.edits == 0 { patch_bits } else { seen.bits / seen.edits })
+  }
+
+  seen
 }
 
 pub fn is_full(field: Field, cells: [u8]) -> Bool {
@@ -54,6 +78,16 @@ pub fn next_tally_size(field: Field, cells: [u8], room: Size) -> Size {
     guess: [1, 1],
   )
   1 + shares[0]
+}
+
+// A counter's tally size, once it's given the bytes of its room that make no whole slot.
+pub fn with_spare_bytes(tally_size: Size, room: Size) -> Size {
+  require tally_size + 5 <= room
+  claim tally_size <= result <= room - 5
+
+  slot_bits = Kind.counter.patch_bits()
+  slots = 8 * (room - tally_size) / slot_bits
+  room - (slots * slot_bits).ceil_div(8)
 }
 
 // The size of each change that a counter has had in this page, with those in its tally first.

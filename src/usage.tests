@@ -12,8 +12,13 @@ fn after_setting(values: [u32]) -> List<u8> {
 test "a counter's steps can be read back from its room" {
   cells = after_setting([1, 11, 511, 513, 0])
   expect counter_steps(steps, cells) == [1, 10, 2, 500, -513]
-  expect observe(steps, cells, overflowed: false)
-    == Usage { kind: :counter, room: 37, used: 10, is_used_up: false }
+  expect observe(steps, cells, overflowed: false) == Usage {
+    kind: :counter,
+    room: 37,
+    used: 10,
+    is_used_up: false,
+    activity: Activity { edits: 5, bits: 79, squares: 2283 },
+  }
 }
 
 test "small steps earn more tally, even when they have spilled into the slots" {
@@ -26,4 +31,11 @@ test "large steps earn more slots, even when they have spilled into the tally" {
   cells = after_setting([80, 160, 240, 320, 400, 480])
   expect observe(steps, cells, overflowed: false).is_used_up
   expect next_tally_size(steps, cells, room: 37) == 9
+}
+
+test with_spare_bytes {
+  1, 6  => 1
+  1, 9  => 4
+  1, 10 => 1
+  9, 37 => 12
 }

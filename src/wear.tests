@@ -59,19 +59,25 @@ fn random_edits(count: Size, fields: Size, largest_step: Size, seed: Int) -> Lis
 }
 
 test "random edits of a crowded page take at most twice the first layout's rewrites" {
-  (kind, fields, block_size, largest_step) =
-    each((Kind.color, 100, 4096, 1), (Kind.color, 30, 1024, 1), (Kind.counter, 80, 4096, 100))
+  (kind, fields, block_size, largest_step) = each(
+    (Kind.color, 100, 4096, 1),
+    (Kind.color, 30, 1024, 1),
+    (Kind.counter, 80, 4096, 100),
+    (Kind.counter, 700, 16_384, 10),
+    (Kind.counter, 4, 106, 1),
+  )
   var flash = new_store(List.filled(fields, kind), block_size)
   edits = random_edits(20_000, fields, largest_step, seed: 1)
   limit = 2 * rewrites_in_first_layout(flash, edits)
   expect rewrites(edit flash, edits) <= limit
 }
 
-table Sample    | kind: Kind | largest_step: Size {
-  colors        | :color     | 1
-  flags         | :flag      | 1
-  slow_counters | :counter   | 1
-  fast_counters | :counter   | 100
+table Sample     | kind: Kind | largest_step: Size {
+  colors         | :color     | 1
+  flags          | :flag      | 1
+  slow_counters  | :counter   | 1
+  brisk_counters | :counter   | 10
+  fast_counters  | :counter   | 100
 }
 
 test "so do those of any kind and number of fields, even beside idle ones or after a burst" {
