@@ -1,7 +1,13 @@
 # Notes
 
 ## Open questions
-None.
+- Do the bounds on rewrites have to hold for the very smallest pages too? Four to six counters that
+  take turns, in spells of up to 20 adds and blocks of up to 256 bytes, can look as if they were edited
+  at random. A few such runs then take over a quarter more rewrites than if chance were ignored. Five
+  counters in 152 bytes, with 20,000 adds of 1 in spells of 20, take 867 and not 118, though in 151
+  bytes they take 938 either way. Ignoring chance among so few fields breaks the bound on random edits,
+  so that one was kept. One busy field among others that are edited at random can also take up to half
+  as many again on a nearly full page.
 
 ## Rules that must always hold
 1. No write needs a zero to become a one without an erase.
@@ -20,6 +26,9 @@ None.
     there.
 11. A `reset` keeps its record's field names, kinds and order, and the value of every field that
     wasn't reset, in any record.
+12. A script that exits with 0 has saved all its edits, and a stopped one never misstates what it
+    saved.
+13. Old images open with the same values, and can be edited.
 
 ## Other rules
 The owner has decided these six:

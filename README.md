@@ -91,12 +91,25 @@ Every line before N is saved, and none after it.
 - The simulated chip counts the erases. A real chip could only keep an estimate.
 - Priority goes by a counter's whole room, so one that ran out of patch slots can gain bytes and
   still lose a slot to its tally.
+- Random edits of equally busy fields of one kind should take at most twice the rewrites of keeping
+  the first layout, but priority comes first. Each field that fills up has to gain a slot, which on a
+  nearly full page leaves others a slot short. So 20,000 edits of 25 colors in 512 bytes take about
+  2,000 rewrites, where the first layout would take 1,200.
+- A layout goes by just the last page's use, so uneven use can be taken for chance. On a nearly full
+  page that can double the rewrites. Four or five counters with short spells, in a block of under 200
+  bytes, can take up to ten times as many at a few block sizes.
 - `get` and `show` never write. After a kill or a failed disk they can print an update that was never
   reported as saved, and that a power loss would still undo. The next edit makes it last.
 - A script that's cut short just after a newline looks whole, and is carried out.
 - A kill or a real power loss can't name the line at which it stopped a script.
 - A script is held in memory until it ends. That's up to two blocks for each page that it writes:
   4,000 lines took 254 MB with a record that fills a 64 KB block.
+- Many resets need much memory, even for a small record, since each can write a page. With 64 KB
+  blocks, a script with 5,000 resets of four fields took 340 MB.
+- Slow syncs slow a long script, and other commands wait for it. The 20,000 color changes above make
+  40,000 syncs, so they take two minutes at 3 ms each.
+- Copying over an image during a save can give false values, with no warning.
+- Help that can't be written exits with 101.
 
 ## What's proved
 These rules are about the simulated chip in memory, and not the image file. They hold after any
@@ -114,6 +127,7 @@ cover other damage (see Limits), or a command that's stopped by a check at run t
 - No edit changes another record.
 - A record appears only by a `create` of its name, and a field only by a `create` or an `alter` that
   names it. So nothing that was removed or dropped comes back.
+- `create` and `alter` never bring in a name that begins with a dash.
 - A `set`, a `reset` or an `alter` that would change nothing flips no bits.
 
 **Power cuts**
@@ -159,12 +173,15 @@ are used. Priority is proved in bytes, so a counter may still end up with fewer 
   lost. The tests include kills, power losses and disk failures of the real machine, edits that
   follow a command that failed, and several runs at once. Just the order of the steps is proved: an
   edit succeeds only after a save, and a save syncs each change that it's given before the next.
+- That a stopped script has saved just what it says, at any signal or disk failure. Two parts are
+  proved: a save that returns has synced the changes that it counts, and the line that's named is the
+  one that such a count falls in. Noting where each line's changes begin is only tested.
 - The command line, scripts, exit codes, and what `show` and `layout` print. That includes
   `--cut-after` cutting at the right bit, and a refused script saving none of its lines.
 - Turning text into values, declarations and changes, and values back into text.
 - That the bytes are in the format that saved images have.
 - That the rest of a page's space, and a counter's split between tally and slots, follow the use,
-  and that wear is spread over time.
+  and that wear is spread over time. So is the number of rewrites that a run of edits takes.
 
 ## What's checked at run time
 That a new layout exactly fills its page, and that indexes and numbers are in range. A failed check
@@ -173,7 +190,9 @@ stops the command before it saves anything. It isn't proved that these checks al
 ## How it's built
 src/store.stet is the place to start. It rests on page.stet, field.stet and area.stet for edits in
 place, layout.stet and usage.stet for resizing, and header.stet and seal.stet for a page's header.
+chance.stet says when differences in use are only chance, and shouldn't be followed.
 plan.stet works out an alter's fields. A removal writes a page with no fields, called a tombstone, and
 label.stet says which of those aren't spares yet, because they still hide an older page.
 chip.stet and power.stet are the simulated flash, and image.stet keeps it in a file.
+script.stet runs a script, and progress.stet and interrupts.stet let its save stop at a named line.
 census.stet defines the terms of the claims about a restart.
