@@ -85,6 +85,8 @@ pub fn create(edit flash: Store, record: NewName, fields: [Text]) {
 }
 
 fn parse_declaration(text: Str) -> Declaration {
+  claim if succeeds { is_operand(result.name) }
+
   (field, kind_name) = text.cut(':')
   if NewName.of(field) is some(name)
       and kind_name is some(word)
