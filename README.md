@@ -31,7 +31,7 @@ Twenty thousand color changes cost ten erases, and the color ends up with most o
 
 | Command | What it does |
 |-|-|
-| `format IMAGE` | Makes a blank chip, with `--blocks` (8) of `--block-size` (4096) bytes |
+| `format IMAGE` | Makes a blank chip, with `--blocks` (8) of `--block-size` (4096) bytes. It never overwrites a file |
 | `create IMAGE RECORD NAME:KIND...` | Adds a record. A kind is `counter`, `flag` or `color` |
 | `alter IMAGE RECORD CHANGE...` | Changes a record's fields, by `add:NAME:KIND`, `drop:NAME` and `rename:OLD:NEW` |
 | `remove IMAGE RECORD` | Removes a record. Its space and its name can be used again |
@@ -59,6 +59,9 @@ before the record's name and after any options. `alter` can rename such a field:
     $ ./flashrec reset old.img -- face --
     $ ./flashrec alter old.img face rename:-h:hours
 
+Each line of a script is its own update, so a power cut keeps the lines before it. If any line is
+refused, none is saved.
+
 Every line of a script has to end with LF or CR LF, and may have no other CR, even if it's a comment.
 One UTF-8 byte order mark at the start is skipped.
 
@@ -67,7 +70,8 @@ power once N bits have flipped, even in the middle of a write or an erase. `--se
 that operation's bits they are.
 
 The exit code is 0 when the work is saved, 1 for a request that's refused, 2 for a wrong command line
-or a file that can't be used, standard output included, and 3 for a power cut.
+or a file that can't be used, standard output included, and 3 for a power cut. Commands on the same
+image take turns.
 
 If a disk failure, SIGINT, SIGTERM or SIGHUP stops `run` while it saves, it says "stopped at line N".
 Every line before N is saved, and none after it.
@@ -82,6 +86,8 @@ Every line before N is saved, and none after it.
   removed record. A stray bit elsewhere in a page can read as an edit.
 - Removing or dropping doesn't wipe anything. The old bytes stay in the image until their block is
   erased for another page.
+- A command that exits with 2 because the disk failed may still have saved its update.
+- A chip has 2 to 4,096 blocks of 64 to 65,536 bytes.
 - A chip of N blocks holds N − 1 records, and each has to fit in one block. A record needs 17 bytes,
   plus 16 for each counter, 11 for each flag and 14 for each color, plus the length of every name.
 - A `reset` that changes two or more fields rewrites the page, so that a cut can't leave it half
@@ -95,9 +101,13 @@ Every line before N is saved, and none after it.
   the first layout, but priority comes first. Each field that fills up has to gain a slot, which on a
   nearly full page leaves others a slot short. So 20,000 edits of 25 colors in 512 bytes take about
   2,000 rewrites, where the first layout would take 1,200.
-- A layout goes by just the last page's use, so uneven use can be taken for chance. On a nearly full
-  page that can double the rewrites. Four or five counters with short spells, in a block of under 200
-  bytes, can take up to ten times as many at a few block sizes.
+- A layout goes by just the last page's use, so uneven use can be taken for chance. That should add at
+  most a quarter to the rewrites of fields that are edited in turn or in spells, of one busy field, or
+  of a watch's year of saves. The bounds needn't hold for nearly full or very small pages:
+  - On a nearly full page, uneven random use can take twice the rewrites, and one busy field among
+    others that are edited at random can take half as many again.
+  - Four to six counters that take turns, in spells of up to 20 adds and blocks of up to 256 bytes,
+    can take up to ten times as many at a few block sizes.
 - `get` and `show` never write. After a kill or a failed disk they can print an update that was never
   reported as saved, and that a power loss would still undo. The next edit makes it last.
 - A script that's cut short just after a newline looks whole, and is carried out.
