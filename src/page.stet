@@ -11,6 +11,7 @@ import ./name { Name }
 import ./plan { Planned, keeps_kinds }
 import ./power { PowerCut }
 import ./seal
+import ./tally
 import ./usage
 
 // `fields` says where each of the header's entries has its room.
@@ -135,17 +136,12 @@ pub fn Page.first(
 
   var entries = List<Entry>()
   for i, room in layout.first_rooms(kinds, space) {
-    tally_size = first_tally_size(kinds[i], room)
+    tally_size = tally.first_size(kinds[i], room)
     patch_size = room - tally_size
     entries.push(Entry { name: declared[i].name, kind: kinds[i], base: 0, tally_size, patch_size })
   }
 
   Page.of(Header { record, generation, entries }, size) catch _ { panic("a layout fills its page") }
-}
-
-// With no use to go by, a counter's room is about half tally.
-fn first_tally_size(kind: Kind, room: Size) -> Size {
-  if kind is :counter { 1 + (room - kind.min_room) / 2 } else { 0 }
 }
 
 pub fn Page.is_tombstone(self) -> Bool { @fields.is_empty() }
@@ -303,8 +299,7 @@ pub fn Page.successor(self, cells: [u8], updates: [u32?]) -> Page {
   is_tight = layout.equally_busy(usages, :counter)
   entries = List.filled_by(@fields.size, i => {
     field = @fields[i]
-    var tally_size = usage.next_tally_size(field, cells, rooms[i])
-    if is_tight[i] { tally_size = usage.with_spare_bytes(tally_size, rooms[i]) }
+    tally_size = tally.next_size(field, cells, rooms[i], takes_spare_bytes: is_tight[i])
     base = updates[i] else field.value(cells)
     Entry {
       name: @header.entries[i].name,
@@ -440,9 +435,9 @@ fn Page.planned_usages(self, cells: [u8], plan: [Planned], first_rooms: [Size]) 
 
 fn Page.planned_entry(self, cells: [u8], planned: Planned, room: Size) -> Entry {
   tally_size = if planned.source is some(source) {
-    usage.next_tally_size(@fields[source], cells, room)
+    tally.next_size(@fields[source], cells, room, takes_spare_bytes: false)
   } else {
-    first_tally_size(planned.kind, room)
+    tally.first_size(planned.kind, room)
   }
 
   base = @planned_value(cells, planned)

@@ -2,7 +2,6 @@
 import ./chance { Activity }
 import ./field { Field, patch_number, suits_tally }
 import ./layout { Usage }
-import ./kind { Kind }
 
 // A field has used up its room if an update didn't fit in it, or if it has nothing left.
 pub fn observe(field: Field, cells: [u8], overflowed: Bool) -> Usage {
@@ -55,43 +54,8 @@ pub fn is_full(field: Field, cells: [u8]) -> Bool {
     and field.patches().used(cells) == field.patches().slots()
 }
 
-// How many bytes of the field's next room should be tally.
-pub fn next_tally_size(field: Field, cells: [u8], room: Size) -> Size {
-  require field.end <= cells.size, room >= field.kind.min_room
-  claim result <= room
-
-  // However it was used, a counter keeps a byte of tally and the five bytes that a slot takes.
-  claim if field.kind is :counter { 1 <= result <= room - 5 } else { result == 0 }
-
-  if field.kind is not :counter { return 0 }
-
-  // When the tally or the slots are full, steps spill into the other. So this goes by where each
-  // step would best have gone, and not by where it went.
-  steps = counter_steps(field, cells)
-  tally_bits = steps.filter(step => suits_tally(step)).sum()
-  patch_bits = steps.count(step => not suits_tally(step)) * field.kind.patch_bits()
-
-  shares = layout.fair_shares(
-    room - field.kind.min_room,
-    before: [field.split - field.at, field.end - field.split],
-    used: [tally_bits, patch_bits],
-    guess: [1, 1],
-  )
-  1 + shares[0]
-}
-
-// A counter's tally size, once it's given the bytes of its room that make no whole slot.
-pub fn with_spare_bytes(tally_size: Size, room: Size) -> Size {
-  require tally_size + 5 <= room
-  claim tally_size <= result <= room - 5
-
-  slot_bits = Kind.counter.patch_bits()
-  slots = 8 * (room - tally_size) / slot_bits
-  room - (slots * slot_bits).ceil_div(8)
-}
-
 // The size of each change that a counter has had in this page, with those in its tally first.
-fn counter_steps(field: Field, cells: [u8]) -> List<Int> {
+pub fn counter_steps(field: Field, cells: [u8]) -> List<Int> {
   require field.end <= cells.size
 
   var steps = List<Int>(), tallied = 0, patched = field.base

@@ -1,9 +1,9 @@
 import ./chip { Chip }
 
 // It has 160 tally bits and four patch slots.
-const steps = Field { kind: :counter, base: 0, at: 0, split: 20, end: 37 }
+pub const steps = Field { kind: :counter, base: 0, at: 0, split: 20, end: 37 }
 
-fn after_setting(values: [u32]) -> List<u8> {
+pub fn after_setting(values: [u32]) -> List<u8> {
   var chip = Chip.blank(1, 64)
   for value in values { expect steps.update(edit chip, 0, value) }
   chip.cells(0)
@@ -19,23 +19,4 @@ test "a counter's steps can be read back from its room" {
     is_used_up: false,
     activity: Activity { edits: 5, bits: 79, squares: 2283 },
   }
-}
-
-test "small steps earn more tally, even when they have spilled into the slots" {
-  cells = after_setting([32, 64, 96, 128, 160, 161, 162, 163, 164])
-  expect observe(steps, cells, overflowed: false).is_used_up
-  expect next_tally_size(steps, cells, room: 37) == 24
-}
-
-test "large steps earn more slots, even when they have spilled into the tally" {
-  cells = after_setting([80, 160, 240, 320, 400, 480])
-  expect observe(steps, cells, overflowed: false).is_used_up
-  expect next_tally_size(steps, cells, room: 37) == 9
-}
-
-test with_spare_bytes {
-  1, 6  => 1
-  1, 9  => 4
-  1, 10 => 1
-  9, 37 => 12
 }
