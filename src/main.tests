@@ -382,6 +382,39 @@ test "layout shows room moving to the field that used up its own" with scenarios
   })
 }
 
+test "the smallest chip reaches its highest count, its first erase and a cut" with scenarios {
+  scenarios.run(main, autostart: false, () => {
+    expect ok("format tiny.img --blocks 2 --block-size 64") == ""
+    lines = """
+      create face steps:counter backdrop:color
+      set face backdrop 000001
+      set face backdrop 000002
+      set face backdrop 000003
+      set face backdrop #ABCDEF
+      set face steps 4294967290
+      add face steps 4
+      add face steps
+
+      """
+    expect ok("run tiny.img", lines) == ""
+    expect run_command("add tiny.img face steps") == failure(1, "steps can't go above 4294967295")
+    expect ok("get tiny.img face backdrop") == "#abcdef\n"
+
+    dusk = "set face backdrop ffffff\n# dusk\nset face backdrop 000000\nnot a command\n"
+    expect run_command("run tiny.img --cut-after 1", dusk)
+      == failure(3, "the power was cut at line 3")
+    expect ok("layout tiny.img") == """
+      face: block 0, rewritten 2 times
+        steps (counter): 6 B, 5/8 tally bits, 1/1 slots
+        backdrop (color): 4 B, 1/1 slots, used up
+
+      """
+    expect run_command("create tiny.img draft dark:flag")
+      == failure(1, "the flash is full: its last free block has to stay a spare")
+    expect ok("show tiny.img") == "face steps 4294967295\nface backdrop #ffffff\nerases: 1 (1 0)\n"
+  })
+}
+
 test "a reader that goes away ends the tool quietly" with scenarios {
   with_watch(() => {
     process = start_command(each("show w", "get w face steps"))
