@@ -21,36 +21,42 @@ pub fn first_rooms(kinds: [Kind], space: Size) -> List<Size> {
   plus(minimums, divide(space - minimums.sum(), kinds.map(kind => kind.patch_bits())))
 }
 
+// Each field's room in the next page, and whether it shared evenly with others that were as busy.
+pub data Division { rooms: List<Size>, is_equally_busy: List<Bool> }
+
 // The fields that used up their room are served first, and the others share what's left. The space
 // may be more or less than they had, if the record is being altered.
-pub fn next_rooms(usages: [Usage], space: Size) -> List<Size> {
+pub fn next_rooms(usages: [Usage], space: Size) -> Division {
   proved require usages.size > 0 and usages.sum(usage => usage.kind.min_room) <= space
 
   // The page is divided exactly, and every field has room for an update.
-  claim result.size == usages.size and result.sum() == space
-  claim every i, usage in usages { result[i] >= usage.kind.min_room }
+  claim result.rooms.size == usages.size and result.rooms.sum() == space
+  claim every i, usage in usages { result.rooms[i] >= usage.kind.min_room }
 
   // A field that used up its room loses none unless the space has shrunk, and even then only once
   // every field with room left is at its minimum.
   claim every i, usage in usages {
-    if usage.is_used_up and result[i] < usage.room {
+    if usage.is_used_up and result.rooms[i] < usage.room {
       space < usages.sum(other => other.room)
-        and every j, other in usages { other.is_used_up or result[j] == other.kind.min_room }
+        and every j, other in usages { other.is_used_up or result.rooms[j] == other.kind.min_room }
     }
   }
 
   // It gains a slot's worth or more, unless the fields with room left don't have that much to give.
   claim every i, usage in usages {
-    if usage.is_used_up and result[i] < usage.room + usage.kind.min_room {
+    if usage.is_used_up and result.rooms[i] < usage.room + usage.kind.min_room {
       every j, other in usages {
-        other.is_used_up or result[j] - other.kind.min_room < usage.kind.min_room
+        other.is_used_up or result.rooms[j] - other.kind.min_room < usage.kind.min_room
       }
     }
   }
 
   var rooms = usages.map(usage => usage.guaranteed_room())
   proof sum_le(usages, usage => usage.guaranteed_room(), usage => usage.room)
-  if rooms.sum() > space { return squeezed_rooms(usages, space) }
+  var is_equally_busy = List.filled(usages.size, false)
+  if rooms.sum() > space {
+    return Division { rooms: squeezed_rooms(usages, space), is_equally_busy }
+  }
 
   var fair = fair_shares(
     space,
@@ -59,7 +65,13 @@ pub fn next_rooms(usages: [Usage], space: Size) -> List<Size> {
     guess: usages.map(usage => usage.kind.patch_bits()),
   )
 
-  for kind in Kind.all { fair = even_out(fair, among: equally_busy(usages, kind)) }
+  for kind in Kind.all {
+    pooled = equally_busy(usages, kind)
+    fair = even_out(fair, among: pooled)
+    for i, is_pooled in pooled {
+      if is_pooled { is_equally_busy[i] = true }
+    }
+  }
 
   var left: Size = space - rooms.sum()
   add_one_slot_each(usages, edit rooms, edit left)
@@ -75,7 +87,7 @@ pub fn next_rooms(usages: [Usage], space: Size) -> List<Size> {
     if weights.sum() == 0 and left > 0 { larger_parts_larger_sum(fair, rooms) }
   }
 
-  plus(rooms, divide(left, weights))
+  Division { rooms: plus(rooms, divide(left, weights)), is_equally_busy }
 }
 
 proof fn larger_parts_larger_sum(smaller: [Size], larger: [Size]) {
@@ -156,7 +168,7 @@ pub fn fair_shares(space: Size, before: [Size], used: [Size], guess: [Size]) -> 
 }
 
 // Says of each field whether it's one of those of this kind whose use differs only by chance.
-pub fn equally_busy(usages: [Usage], kind: Kind) -> List<Bool> {
+fn equally_busy(usages: [Usage], kind: Kind) -> List<Bool> {
   claim result.size == usages.size
   claim every i, usage in usages { usage.kind == kind or not result[i] }
 

@@ -6,7 +6,7 @@ import ./field { Field }
 import ./header { Entry, Header, Malformed }
 import ./kind { Kind }
 import ./label { Label }
-import ./layout { Usage }
+import ./layout { Division, Usage }
 import ./name { Name }
 import ./plan { Planned, keeps_kinds }
 import ./power { PowerCut }
@@ -292,14 +292,14 @@ pub fn Page.successor(self, cells: [u8], updates: [u32?]) -> Page {
     usage.observe(@fields[i], cells, overflowed)
   })
 
-  rooms = layout.next_rooms(usages, usages.sum(observed => observed.room))
-
-  // Of many equally busy counters, the one with the least room is likely to cause the next rewrite,
-  // so none of them can afford to waste a byte.
-  is_tight = layout.equally_busy(usages, :counter)
+  Division { rooms, is_equally_busy } =
+    layout.next_rooms(usages, usages.sum(observed => observed.room))
   entries = List.filled_by(@fields.size, i => {
     field = @fields[i]
-    tally_size = tally.next_size(field, cells, rooms[i], takes_spare_bytes: is_tight[i])
+
+    // Of many equally busy counters, the one with the least room is likely to cause the next
+    // rewrite, so none of them can afford to waste a byte.
+    tally_size = tally.next_size(field, cells, rooms[i], takes_spare_bytes: is_equally_busy[i])
     base = updates[i] else field.value(cells)
     Entry {
       name: @header.entries[i].name,
@@ -416,7 +416,7 @@ pub fn Page.altered(self, cells: [u8], plan: [Planned]) -> Page? {
   if space < kinds.sum(kind => kind.min_room) { return none }
 
   usages = @planned_usages(cells, plan, layout.first_rooms(kinds, space))
-  rooms = layout.next_rooms(usages, space)
+  rooms = layout.next_rooms(usages, space).rooms
   entries = List.filled_by(plan.size, i => @planned_entry(cells, plan[i], rooms[i]))
   next = Header { record: @header.record, generation: @header.generation + 1, entries }
   Page.of(next, @size) catch _ { panic("a layout fills its page") }
