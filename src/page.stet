@@ -117,6 +117,30 @@ pub spec fn Page.has_a_slot_for_each_field(self) -> Bool {
   every field in @fields { field.patches().slots() > 0 }
 }
 
+// Every new page is put together here. Its entries' rooms have to fill all that the header leaves.
+fn Page.assemble(
+  record: Name,
+  generation: Size,
+  take entries: List<Entry>,
+  size: BlockSize,
+) -> Page {
+  Page.of(Header { record, generation, entries }, size) catch _ { panic("a layout fills its page") }
+}
+
+fn Page.next_generation(self, take entries: List<Entry>) -> Page {
+  Page.assemble(@header.record, @header.generation + 1, entries, @size)
+}
+
+// The room that isn't tally is patch slots.
+fn entry_in_room(name: Name, kind: Kind, base: u32, room: Size, tally_size: Size) -> Entry {
+  Entry { name, kind, base, tally_size, patch_size: room - tally_size }
+}
+
+// A field starts at zero, whether `create` or `alter` adds it.
+fn new_entry(name: Name, kind: Kind, room: Size) -> Entry {
+  entry_in_room(name, kind, base: 0, room, tally.first_size(kind, room))
+}
+
 // A new record's page, in which every value is zero. Returns none if the record doesn't fit.
 pub fn Page.first(
   record: Name,
@@ -134,14 +158,9 @@ pub fn Page.first(
   space = size - header.size_for(record, declared.map(field => field.name))
   if space < kinds.sum(kind => kind.min_room) { return none }
 
-  var entries = List<Entry>()
-  for i, room in layout.first_rooms(kinds, space) {
-    tally_size = tally.first_size(kinds[i], room)
-    patch_size = room - tally_size
-    entries.push(Entry { name: declared[i].name, kind: kinds[i], base: 0, tally_size, patch_size })
-  }
-
-  Page.of(Header { record, generation, entries }, size) catch _ { panic("a layout fills its page") }
+  rooms = layout.first_rooms(kinds, space)
+  entries = List.filled_by(declared.size, i => new_entry(declared[i].name, kinds[i], rooms[i]))
+  Page.assemble(record, generation, entries, size)
 }
 
 pub fn Page.is_tombstone(self) -> Bool { @fields.is_empty() }
@@ -156,8 +175,7 @@ pub fn Page.tombstone(self) -> Page {
   claim result.header.record == @header.record
   claim result.header.generation == @header.generation + 1
 
-  last = Header { record: @header.record, generation: @header.generation + 1, entries: [] }
-  Page.of(last, @size) catch _ { panic("a header is no larger without its fields") }
+  @next_generation(entries: [])
 }
 
 // Whether a block holds this page, with any edits. For none, whether it's blank or torn. A block
@@ -301,17 +319,10 @@ pub fn Page.successor(self, cells: [u8], updates: [u32?]) -> Page {
     // rewrite, so none of them can afford to waste a byte.
     tally_size = tally.next_size(field, cells, rooms[i], takes_spare_bytes: is_equally_busy[i])
     base = updates[i] else field.value(cells)
-    Entry {
-      name: @header.entries[i].name,
-      kind: field.kind,
-      base,
-      tally_size,
-      patch_size: rooms[i] - tally_size,
-    }
+    entry_in_room(@header.entries[i].name, field.kind, base, rooms[i], tally_size)
   })
 
-  next = Header { record: @header.record, generation: @header.generation + 1, entries }
-  Page.of(next, @size) catch _ { panic("a layout fills its page") }
+  @next_generation(entries)
 }
 
 // Whether this is the next generation of the same record, with the same fields. Each starts at its
@@ -418,8 +429,7 @@ pub fn Page.altered(self, cells: [u8], plan: [Planned]) -> Page? {
   usages = @planned_usages(cells, plan, layout.first_rooms(kinds, space))
   rooms = layout.next_rooms(usages, space).rooms
   entries = List.filled_by(plan.size, i => @planned_entry(cells, plan[i], rooms[i]))
-  next = Header { record: @header.record, generation: @header.generation + 1, entries }
-  Page.of(next, @size) catch _ { panic("a layout fills its page") }
+  @next_generation(entries)
 }
 
 // A new field counts as idle, in the room that a new record would have given it.
@@ -434,14 +444,13 @@ fn Page.planned_usages(self, cells: [u8], plan: [Planned], first_rooms: [Size]) 
 }
 
 fn Page.planned_entry(self, cells: [u8], planned: Planned, room: Size) -> Entry {
-  tally_size = if planned.source is some(source) {
-    tally.next_size(@fields[source], cells, room, takes_spare_bytes: false)
-  } else {
-    tally.first_size(planned.kind, room)
-  }
+  source = planned.source else return new_entry(planned.name, planned.kind, room)
+  field = @fields[source]
 
-  base = @planned_value(cells, planned)
-  Entry { name: planned.name, kind: planned.kind, base, tally_size, patch_size: room - tally_size }
+  // Unlike `successor`, an alter gives no tally the spare bytes, even among equally busy counters.
+  // Those bytes are for pages that edits keep rewriting, so they wait for the next such rewrite.
+  tally_size = tally.next_size(field, cells, room, takes_spare_bytes: false)
+  entry_in_room(planned.name, planned.kind, field.value(cells), room, tally_size)
 }
 
 // Whether each staying field that had used up its room in `was` keeps it, unless all the fields

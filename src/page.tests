@@ -72,6 +72,29 @@ test "a successor takes several updates, and favors only a field whose own didn'
   expect next.fields.map(field => field.room()) == alone.fields.map(field => field.room())
 }
 
+// The whole bytes of each field's patch area that no slot uses.
+fn spare_bytes(page: Page) -> List<Int> {
+  page.fields.map(field => {
+    field.end - field.split - (field.patches().slots() * field.kind.patch_bits()).ceil_div(8)
+  })
+}
+
+test "equally busy counters get their spare bytes from a successor, but not from an alter" {
+  adds = [3, 7, 2, 4, 9, 1, 5, 3]
+  counters = List.filled_by(adds.size, i => Declaration { name: "c{i}", kind: :counter })
+  page = Page.first("laps", counters, 512) else panic("it fits")
+  var chip = chip_with(page)
+  for index, count in adds {
+    for value in 1..=count { expect page.update(edit chip, 0, index, u32(value)) }
+  }
+
+  next = page.successor(chip.cells(0), page.one_update(0, 4))
+  renamed = plan.plan_fields(page.header.entries, [:rename("c0", "d0")])
+  altered = page.altered(chip.cells(0), renamed) else panic("it fits")
+  expect next.fields.map(field => field.room()) == altered.fields.map(field => field.room())
+  expect spare_bytes(next).sum() == 0 and spare_bytes(altered).sum() > 0
+}
+
 test "a tombstone is the next generation's header, with no fields" {
   tombstone = first_face(each(77, 65_536)).tombstone()
   expect Page.read(tombstone.image()) == tombstone
