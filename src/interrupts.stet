@@ -2,21 +2,31 @@
 import sockets
 import unix { SignalKind }
 
-pub type Interrupts { queue: Int?, early: SignalKind? }
+pub type Interrupts {
+  queue: Int?,  // This is none if they couldn't be held, and so still end the program.
+  before_queue: SignalKind?,  // This one came during `hold`, so the queue doesn't have it.
+}
+
+// `Signals.catch` ends the program this long after a signal that it has caught. That can only be
+// the one in `before_queue`, which stops the work at once, so any generous time will do.
+const grace_period = 1m
 
 // They're held until the program ends, so that no later one can get in before its message or its
 // exit code. `sockets.receive_signals` would let go sooner, and would catch an ignored Ctrl-C.
 pub fn Interrupts.hold() -> Interrupts {
-  // This leaves out the signals that were ignored at startup, as in a background job.
-  :held(level, heeded) = Signals.catch([:int, :term, :hup], mutes: false, ms: 60_000)
-    else return Interrupts { queue: none, early: none }
-  early = Signals.release(level, failed: false)
-  Interrupts { queue: Signals.open_queue(heeded), early }
+  // A signal that was ignored at startup, as under nohup, has to stay ignored. A queue would take
+  // it anyway, but `Signals.catch` leaves it out, so that's called just to learn which are heeded.
+  :held(level, heeded) = Signals.catch([:int, :term, :hup], mutes: false, ms: grace_period.ms())
+    else return Interrupts { queue: none, before_queue: none }
+
+  // It can't do the holding too, since its timer or a second Ctrl-C would end the program.
+  before_queue = Signals.release(level, failed: false)
+  Interrupts { queue: Signals.open_queue(heeded), before_queue }
 }
 
 // Returns a signal that has come, without waiting for one.
 pub fn Interrupts.next(self) -> SignalKind? {
-  if @early is not none { return @early }
+  if @before_queue is not none { return @before_queue }
   :ok(signal) = Signals.received(try @queue, ms: 0) else return none
   signal
 }
