@@ -5,15 +5,13 @@ import cli
 import io
 import sockets
 import system
-import unix { SignalKind }
-import ./chip { BlockSize, Change, Chip }
+import ./chip { BlockSize, Chip }
 import ./commands { Refused }
-import ./image { BlockCount, CountTooHigh, Image, NotAnImage, SaveFailed }
-import ./interrupts { Interrupts }
+import ./image { BlockCount, CountTooHigh, NotAnImage, SaveFailed }
 import ./name { NewName }
 import ./power { Power, PowerCut }
-import ./progress { Progress }
 import ./report
+import ./saving { Stopped, edit_store, run_script }
 import ./script { CutAtLine }
 import ./store { Damaged, Store }
 
@@ -60,31 +58,43 @@ data Supply {
 
 Command is cli.Cli
 
-// A script was stopped while it saved. Every line before this one is saved, and none after it.
-type Stopped = by_signal(line_number: Int, SignalKind) | by_disk(line_number: Int, io.Error)
+fn Supply.power(self) -> Power {
+  if @cut_after is some(flips) { Power.cut_after(flips, @seed) } else { :steady }
+}
 
 fn run(command: Command) {
   match command {
     :format(file, geometry) => image.create(file.path(), geometry.blocks, geometry.block_size)
-    :create(file, record, fields, supply) => edit_store(file.path(), supply, (edit flash) => {
-      commands.create(edit flash, record, fields)
+    :create(file, record, fields, supply) => edit_store(
+      file.path(),
+      supply.power(),
+      (edit flash) => { commands.create(edit flash, record, fields) },
+    )
+    :alter(file, record, changes, supply) => edit_store(
+      file.path(),
+      supply.power(),
+      (edit flash) => { commands.alter(edit flash, record, changes) },
+    )
+    :remove(file, record, supply) => edit_store(file.path(), supply.power(), (edit flash) => {
+      commands.remove(edit flash, record)
     })
-    :alter(file, record, changes, supply) => edit_store(file.path(), supply, (edit flash) => {
-      commands.alter(edit flash, record, changes)
-    })
-    :remove(file, record, supply) =>
-      edit_store(file.path(), supply, (edit flash) => { commands.remove(edit flash, record) })
     :get(file, record, field) => print(commands.get(read_store(file.path()), record, field) + "\n")
-    :set(file, record, field, value, supply) => edit_store(file.path(), supply, (edit flash) => {
-      commands.set(edit flash, record, field, value)
-    })
-    :add(file, record, field, amount, supply) => edit_store(file.path(), supply, (edit flash) => {
-      commands.add(edit flash, record, field, amount else "1")
-    })
-    :reset(file, record, fields, supply) => edit_store(file.path(), supply, (edit flash) => {
-      commands.reset(edit flash, record, fields)
-    })
-    :run(file, supply) => run_script(file.path(), supply)
+    :set(file, record, field, value, supply) => edit_store(
+      file.path(),
+      supply.power(),
+      (edit flash) => { commands.set(edit flash, record, field, value) },
+    )
+    :add(file, record, field, amount, supply) => edit_store(
+      file.path(),
+      supply.power(),
+      (edit flash) => { commands.add(edit flash, record, field, amount else "1") },
+    )
+    :reset(file, record, fields, supply) => edit_store(
+      file.path(),
+      supply.power(),
+      (edit flash) => { commands.reset(edit flash, record, fields) },
+    )
+    :run(file, supply) => run_script(file.path(), supply.power())
     :show(file) => print(report.values_and_erases(read_store(file.path())))
     :layout(file) => print(report.layouts(read_store(file.path())))
   }
@@ -93,70 +103,6 @@ fn run(command: Command) {
 fn print(text: Str) { io.with_stdout(add => add(text)) }
 
 fn read_store(path: Path) -> Store { Store.mount(image.load(path)) }
-
-fn mount(opened: Image, supply: Supply) -> Store {
-  var flash = Store.mount(opened.read_chip())
-  if supply.cut_after is some(flips) { flash.set_power(Power.cut_after(flips, supply.seed)) }
-  flash
-}
-
-// Every command that makes a single edit goes through here.
-fn edit_store(
-  path: Path,
-  supply: Supply,
-  change: fn(edit Store) fails Refused | PowerCut | Damaged,
-) {
-  // It only succeeds once it has saved the chip's changes.
-  claim if succeeds { Image.save returned _ }
-
-  opened = image.open_to_edit(path)
-  var flash = mount(opened, supply)
-  change(edit flash) catch failure {
-    // After a power cut the image keeps the half-finished work, as a chip would.
-    if failure is PowerCut(_) { opened.save(flash.take_changes()) }
-    fail failure
-  }
-
-  opened.save(flash.take_changes())
-}
-
-fn run_script(path: Path, supply: Supply) {
-  // It only succeeds once it has carried out every line, and saved the chip's changes.
-  claim if succeeds { script.run returned _ and save_lines returned _ }
-
-  // This comes before the lock, so that a slow writer doesn't hold up other runs.
-  lines = io.read_stdin()
-  opened = image.open_to_edit(path) catch SaveFailed(failure) {
-    fail Stopped.by_disk(1, failure.reason)
-  }
-
-  var flash = mount(opened, supply), progress = Progress()
-
-  // After a refusal nothing is saved, so a script with a mistake can be mended and run again.
-  script.run(edit flash, lines, edit progress) catch CutAtLine(cut) {
-    save_lines(opened, flash.take_changes(), progress, was_cut: true)
-    fail cut
-  }
-
-  save_lines(opened, flash.take_changes(), progress, was_cut: false)
-}
-
-fn save_lines(opened: Image, changes: [Change], progress: Progress, was_cut: Bool) {
-  claim if succeeds { Image.save_until returned changes.size }
-
-  interrupts = Interrupts.hold()
-  var received: SignalKind? = none
-  saved = opened.save_until(changes, so_far => {
-    if progress.is_between_lines(so_far) { received = interrupts.next() }
-    received is not none
-  }) catch SaveFailed(failure) {
-    fail Stopped.by_disk(progress.line_at(failure.saved), failure.reason)
-  }
-
-  // A signal in the last line is too late to stop anything, unless a power cut left that unsaved.
-  if was_cut and received is none { received = interrupts.next() }
-  if received is some(signal) { fail Stopped.by_signal(progress.line_at(saved), signal) }
-}
 
 fn report_error(exit_code: u8, message: Str) -> u8 {
   io.report(exit_code, "flashrec: {system.unquoted_line(message)}")
