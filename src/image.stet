@@ -90,12 +90,6 @@ pub fn Image.read_chip(self) -> Chip {
   Chip.new(@block_size, blocks)
 }
 
-pub fn Image.save(self, changes: [Change]) {
-  claim if succeeds { Image.save_until returned changes.size }
-
-  _ = @save_until(changes, _ => false)
-}
-
 // Returns how many of the changes it has saved. Before each, it gives that number to `should_stop`.
 pub fn Image.save_until(self, changes: [Change], should_stop: fn(Size) -> Bool) -> Size {
   // Nothing is written until all before it is on the disk, and all that it counts is when it

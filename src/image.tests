@@ -3,6 +3,11 @@ import ./power { Power, PowerCut }
 
 with Fs, Disk, FileInfo, FileControl = FakeDisk.new()
 
+fn Image.save(self, changes: [Change]) {
+  saved = @save_until(changes, _ => false)
+  expect saved == changes.size
+}
+
 test "the file follows the chip, even through a power cut" {
   create("chip", 2, 64)
   {

@@ -2,10 +2,12 @@
 import sockets
 import unix { SignalKind }
 
-pub type Interrupts {
-  queue: Int?,  // This is none if they couldn't be held, and so still end the program.
-  before_queue: SignalKind?,  // This one came during `hold`, so the queue doesn't have it.
-}
+// `queue` is none if they aren't held. `before_queue` is one that came during `hold`, too soon for
+// the queue to get it.
+pub type Interrupts { queue: Int?, before_queue: SignalKind? }
+
+// The signals still end the program at once.
+pub fn Interrupts.not_held() -> Interrupts { Interrupts { queue: none, before_queue: none } }
 
 // `Signals.catch` ends the program this long after a signal that it has caught. That can only be
 // the one in `before_queue`, which stops the work at once, so any generous time will do.
@@ -17,7 +19,7 @@ pub fn Interrupts.hold() -> Interrupts {
   // A signal that was ignored at startup, as under nohup, has to stay ignored. A queue would take
   // it anyway, but `Signals.catch` leaves it out, so that's called just to learn which are heeded.
   :held(level, heeded) = Signals.catch([:int, :term, :hup], mutes: false, ms: grace_period.ms())
-    else return Interrupts { queue: none, before_queue: none }
+    else return Interrupts.not_held()
 
   // It can't do the holding too, since its timer or a second Ctrl-C would end the program.
   before_queue = Signals.release(level, failed: false)

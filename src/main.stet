@@ -7,19 +7,20 @@ import sockets
 import system
 import ./chip { BlockSize, Chip }
 import ./commands { Refused }
-import ./image { BlockCount, CountTooHigh, NotAnImage, SaveFailed }
+import ./image { BlockCount, CountTooHigh, NotAnImage }
+import ./job { Job }
 import ./name { NewName }
 import ./power { Power, PowerCut }
 import ./report
-import ./saving { Stopped, edit_store, run_script }
+import ./saving { Stopped }
 import ./script { CutAtLine }
 import ./store { Damaged, Store }
 
 // The rules about when a block may be erased are on `install`, so nothing else may erase one.
 claim never uses Chip.erase except [Store.install]
 
-// An image is only edited through a store, by the two functions that claim to save it.
-claim never uses image.open_to_edit except [edit_store, run_script]
+// An image is only edited through a store, by the function that claims to save it.
+claim never uses image.open_to_edit except [saving.edit_image]
 
 // Keeps records on a simulated flash chip, and erases only when it must.
 type Command =
@@ -65,39 +66,23 @@ fn Supply.power(self) -> Power {
 fn run(command: Command) {
   match command {
     :format(file, geometry) => image.create(file.path(), geometry.blocks, geometry.block_size)
-    :create(file, record, fields, supply) => edit_store(
-      file.path(),
-      supply.power(),
-      (edit flash) => { commands.create(edit flash, record, fields) },
-    )
-    :alter(file, record, changes, supply) => edit_store(
-      file.path(),
-      supply.power(),
-      (edit flash) => { commands.alter(edit flash, record, changes) },
-    )
-    :remove(file, record, supply) => edit_store(file.path(), supply.power(), (edit flash) => {
-      commands.remove(edit flash, record)
-    })
+    :create(file, record, fields, supply) => run_job(file, supply, :create(record, fields))
+    :alter(file, record, changes, supply) => run_job(file, supply, :alter(record, changes))
+    :remove(file, record, supply) => run_job(file, supply, :remove(record))
     :get(file, record, field) => print(commands.get(read_store(file.path()), record, field) + "\n")
-    :set(file, record, field, value, supply) => edit_store(
-      file.path(),
-      supply.power(),
-      (edit flash) => { commands.set(edit flash, record, field, value) },
-    )
-    :add(file, record, field, amount, supply) => edit_store(
-      file.path(),
-      supply.power(),
-      (edit flash) => { commands.add(edit flash, record, field, amount else "1") },
-    )
-    :reset(file, record, fields, supply) => edit_store(
-      file.path(),
-      supply.power(),
-      (edit flash) => { commands.reset(edit flash, record, fields) },
-    )
-    :run(file, supply) => run_script(file.path(), supply.power())
+    :set(file, record, field, value, supply) => run_job(file, supply, :set(record, field, value))
+    :add(file, record, field, amount, supply) =>
+      run_job(file, supply, :add(record, field, amount else "1"))
+    :reset(file, record, fields, supply) => run_job(file, supply, :reset(record, fields))
+    // The script is read before the image is locked, so a slow writer doesn't hold up other runs.
+    :run(file, supply) => run_job(file, supply, :script(io.read_stdin()))
     :show(file) => print(report.values_and_erases(read_store(file.path())))
     :layout(file) => print(report.layouts(read_store(file.path())))
   }
+}
+
+fn run_job(file: cli.File, supply: Supply, job: Job) {
+  saving.edit_image(file.path(), supply.power(), job)
 }
 
 fn print(text: Str) { io.with_stdout(add => add(text)) }
@@ -127,7 +112,6 @@ fn main() -> u8 {
     return match failure {
       Refused(refused) => report_error(1, refused.message)
       io.Error(reason) => report_error(2, "{reason}")
-      SaveFailed(unsaved) => report_error(2, "{unsaved.reason}")
       Stopped(stopped) => report_stop(stopped)
       NotAnImage(_) => report_error(2, "that file isn't a flash image")
       CountTooHigh(worn) => report_error(2, "block {worn.block}'s erase count can't go any higher")

@@ -13,7 +13,8 @@ pub fn Progress.begin_line(edit self, changes_before: Size) {
   @starts.push(changes_before)
 }
 
-// The line that's being saved once this many changes have been. That's the last if they all have.
+// The line that's being saved once this many changes have been. That's the last if they all have,
+// and the first if no line has been begun.
 pub fn Progress.line_at(self, saved: Size) -> Int {
   claim 1 <= result <= max(@starts.size, 1)
 
