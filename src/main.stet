@@ -19,6 +19,9 @@ import ./store { Damaged, Store }
 // The rules about when a block may be erased are on `install`, so nothing else may erase one.
 claim never uses Chip.erase except [Store.install]
 
+// A page is only replaced through `rewrite`, which stops at the last generation.
+claim never uses Store.install except [Store.create, Store.rewrite]
+
 // An image is only edited through a store, by the function that claims to save it.
 claim never uses image.open_to_edit except [saving.edit_image]
 

@@ -1,11 +1,12 @@
-// The record store. Each record has one current page, and the other blocks are spares.
+// The record store. Each record has one current page. Any other block is a spare, which a new page
+// may take, unless it holds a tombstone that's still needed.
 //
 // An update goes in place if it can. If not, the whole record is written to a spare as the next
 // generation, which takes over at the moment that its header is whole. The old page is just left
 // behind, and is only erased when a later rewrite needs its block.
 //
-// A record is removed in the same way, with a tombstone as its next generation. A tombstone's block
-// isn't a spare while an older page of its record is left. The oldest of those always is one, so
+// A record is removed in the same way, with a tombstone as its next generation. The tombstone is
+// needed while an older page of its record is left. The oldest of those is always in a spare, so
 // tombstones never cost the chip a record.
 import ./bits { can_become, erased_byte }
 import ./census { are_labels_of, are_newest, are_readable, has_record, page_in, pages_in }
@@ -296,12 +297,7 @@ pub fn Store.set(edit self, block: Size, index: Size, value: u32) -> Size fails 
   }
 
   // No other record is touched, and no block is erased while it has a current page.
-  claim every other, held in old @pages {
-    held is none
-      or other == block
-      or (@pages[other] == held and @chip.blocks[other] == (old @chip).blocks[other])
-  }
-
+  claim keeps_other_records(old self, self, block)
   claim @chip.blocks[block].erases == (old @chip).blocks[block].erases
 
   // Only a failing supply can stop it, or a forged page that can't have a successor.
@@ -321,9 +317,7 @@ pub fn Store.set(edit self, block: Size, index: Size, value: u32) -> Size fails 
   current = @pages[block] else never
   if current.update(edit @chip, block, index, value) { return block }
 
-  if current.header.generation == last_generation { fail Damaged { block } }
-  updates = current.one_update(index, value)
-  @install(current.successor(@chip.cells(block), updates), replaces: block)
+  @rewrite(block, (last, cells) => last.successor(cells, last.one_update(index, value)))
 }
 
 // Sets the chosen fields of the record that's in `block` to zero, as one update. Returns the block
@@ -355,12 +349,7 @@ pub fn Store.reset(edit self, block: Size, chosen: [Bool]) -> Size fails PowerCu
       and now.gives_priority(was, before, zero_updates(chosen))
   }
 
-  claim every other, held in old @pages {
-    held is none
-      or other == block
-      or (@pages[other] == held and @chip.blocks[other] == (old @chip).blocks[other])
-  }
-
+  claim keeps_other_records(old self, self, block)
   claim @chip.blocks[block].erases == (old @chip).blocks[block].erases
 
   // Only a failing supply can stop it, or a forged page that can't have a successor.
@@ -384,14 +373,12 @@ pub fn Store.reset(edit self, block: Size, chosen: [Bool]) -> Size fails PowerCu
     }
   }
 
-  (current, cells) = (@page(block), @chip.cells(block))
-  changing = List.filled_by(chosen.size, i => chosen[i] and current.fields[i].value(cells) != 0)
+  changing = List.filled_by(chosen.size, i => chosen[i] and @value(block, i) != 0)
   first = changing.find(true) else return block
   if not changing[first + 1..].has(true) { return @set(block, first, 0) }
 
   // Each patch takes effect by its own mark, so only a new page can change several fields at once.
-  if current.header.generation == last_generation { fail Damaged { block } }
-  @install(current.successor(cells, zero_updates(chosen)), replaces: block)
+  @rewrite(block, (last, cells) => last.successor(cells, zero_updates(chosen)))
 }
 
 fn zero_updates(chosen: [Bool]) -> List<u32?> {
@@ -447,7 +434,7 @@ pub fn Store.alter(edit self, block: Size, changes: [FieldChange]) -> Size
       and (was.header.generation == last_generation or has_twin_fields(was.header.entries))
   }
 
-  (current, cells) = (@page(block), @chip.cells(block))
+  current = @page(block)
   planned = plan_fields(current.header.entries, changes) catch failure {
     match failure {
       Conflict(conflict) => fail AlterError.conflict(conflict)
@@ -458,10 +445,9 @@ pub fn Store.alter(edit self, block: Size, changes: [FieldChange]) -> Size
   if planned.is_empty() { fail AlterError.no_fields }
   needed = page.size_needed(current.header.record, declarations(planned))
   if needed > current.size { fail AlterError.too_large(needed) }
-  if current.is_unchanged_by(cells, planned) { return block }
+  if current.is_unchanged_by(@chip.cells(block), planned) { return block }
 
-  if current.header.generation == last_generation { fail Damaged { block } }
-  @install(current.altered(cells, planned) else never, replaces: block)
+  @rewrite(block, (last, cells) => last.altered(cells, planned) else never)
 }
 
 // Removes the record that's in `block`.
@@ -480,9 +466,16 @@ pub fn Store.remove(edit self, block: Size) fails PowerCut | Damaged {
     was.header.generation == last_generation and @chip == old @chip
   }
 
+  _ = @rewrite(block, (last, _) => last.tombstone())
+}
+
+// Replaces the page in `block` with the one that `next` makes from that page and its cells, and
+// returns the new one's block. A forged page may be at the last generation, and so have no next.
+inline fn Store.rewrite(edit self, block: Size, next: fn(Page, [u8]) -> Page) -> Size
+    fails PowerCut | Damaged {
   current = @page(block)
   if current.header.generation == last_generation { fail Damaged { block } }
-  _ = @install(current.tombstone(), replaces: block)
+  @install(next(current, @chip.cells(block)), replaces: block)
 }
 
 // Writes a page to a spare, and returns that block. The block that it replaces becomes a spare.
@@ -615,4 +608,13 @@ spec fn keeps_current_pages(before: Store, chip: Chip) -> Bool {
     and every block, held in before.pages {
       held is none or chip.blocks[block] == before.chip.blocks[block]
     }
+}
+
+// Whether each record but the one that was in `block` has the same page, cells and erase count.
+spec fn keeps_other_records(before: Store, after: Store, block: Int) -> Bool {
+  after.pages.size == before.pages.size and every other, held in before.pages {
+    held is none
+      or other == block
+      or (after.pages[other] == held and after.chip.blocks[other] == before.chip.blocks[other])
+  }
 }
