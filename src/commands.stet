@@ -21,7 +21,7 @@ spec fn kind_of(flash: Store, record: Str, field: Str) -> Kind? {
 }
 
 // Whether every field but this one reads as it did, in every record.
-spec fn keeps_other_values(before: Store, after: Store, record: Str, field: Str) -> Bool {
+spec fn keeps_all_but_field(before: Store, after: Store, record: Str, field: Str) -> Bool {
   every other_record: Text {
     every other_field: Text {
       (other_record == record and other_field == field)
@@ -30,14 +30,27 @@ spec fn keeps_other_values(before: Store, after: Store, record: Str, field: Str)
   }
 }
 
-// Whether every record reads as it did, leaving out one if that one was changed.
-spec fn keeps_values(before: Store, after: Store, but: Str, is_changed: Bool) -> Bool {
-  every record: Text {
+// Whether every record but this one reads as it did.
+spec fn keeps_all_but_record(before: Store, after: Store, record: Str) -> Bool {
+  every other: Text {
     every field: Text {
-      (is_changed and record == but)
-        or value_of(after, record, field) == value_of(before, record, field)
+      other == record or value_of(after, other, field) == value_of(before, other, field)
     }
   }
+}
+
+spec fn keeps_all_values(before: Store, after: Store) -> Bool {
+  every record: Text {
+    every field: Text {
+      value_of(after, record, field) == value_of(before, record, field)
+    }
+  }
+}
+
+const no_fields_message = "a record needs at least one field"
+
+fn too_large_message(flash: Store, record: Str, needed: Size) -> Text {
+  "{record} needs {needed} bytes, and a block has {flash.chip.block_size}"
 }
 
 // Each field is given as NAME:KIND.
@@ -70,14 +83,13 @@ pub fn create(edit flash: Store, record: NewName, fields: [Text]) {
   claim if old flash.chip.power is :steady { never fails PowerCut(_) }
 
   declared = fields.map(field => parse_declaration(field))
-  block_size = flash.chip.block_size
   flash.create(record, declared) catch CreateError(reason) {
     fail Refused {
       message: match reason {
         :exists => "there's already a record named {record}"
-        :no_fields => "a record needs at least one field"
+        :no_fields => no_fields_message
         :repeated_field(field) => "two fields are named {field}"
-        :too_large(needed) => "{record} needs {needed} bytes, and a block has {block_size}"
+        :too_large(needed) => too_large_message(flash, record, needed)
         :no_block => "the flash is full: its last free block has to stay a spare"
       },
     }
@@ -117,7 +129,8 @@ pub fn alter(edit flash: Store, record: Str, texts: [Text]) {
   }
 
   claim if fails { flash.pages == old flash.pages }
-  claim keeps_values(old flash, flash, but: record, is_changed: succeeds)
+  claim keeps_all_but_record(old flash, flash, record)
+  claim if fails { keeps_all_values(old flash, flash) }
   claim if fails Refused(_) {
     (old flash).find(record) is none
       or texts.is_empty()
@@ -131,14 +144,13 @@ pub fn alter(edit flash: Store, record: Str, texts: [Text]) {
   block = locate_record(flash, record)
   if texts.is_empty() { fail Refused { message: "alter needs at least one change" } }
   changes = texts.map(text => parse_change(text))
-  block_size = flash.chip.block_size
   _ = flash.alter(block, changes) catch AlterError(reason) {
     fail Refused {
       message: match reason {
         :conflict(:missing(field)) => "{record} has no field named {field}"
         :conflict(:in_use(field)) => "{record} already has a field named {field}"
-        :no_fields => "a record needs at least one field"
-        :too_large(needed) => "{record} needs {needed} bytes, and a block has {block_size}"
+        :no_fields => no_fields_message
+        :too_large(needed) => too_large_message(flash, record, needed)
       },
     }
   }
@@ -161,7 +173,8 @@ fn parse_change(text: Str) -> FieldChange {
 pub fn remove(edit flash: Store, record: Str) {
   // If it finishes, the record is unknown. Otherwise it reads as it did, as all the others do.
   claim if succeeds { flash.find(record) is none }
-  claim keeps_values(old flash, flash, but: record, is_changed: succeeds)
+  claim keeps_all_but_record(old flash, flash, record)
+  claim if fails { keeps_all_values(old flash, flash) }
   claim (fails Refused(_)) == ((old flash).find(record) is none)
   claim if fails Refused(_) { flash.chip == old flash.chip }
   claim if old flash.chip.power is :steady { never fails PowerCut(_) }
@@ -172,7 +185,8 @@ pub fn remove(edit flash: Store, record: Str) {
 // Sets the named fields to zero, or all of the record's if none is named.
 pub fn reset(edit flash: Store, record: Str, fields: [Text]) {
   // If it finishes, those fields are zero. Every other value stays, in every record.
-  claim keeps_values(old flash, flash, but: record, is_changed: succeeds)
+  claim keeps_all_but_record(old flash, flash, record)
+  claim if fails { keeps_all_values(old flash, flash) }
   claim every field: Text {
     value_of(flash, record, field)
       == value_of(old flash, record, field)
@@ -256,7 +270,7 @@ pub fn set(edit flash: Store, record: Str, field: Str, text: Str) {
   claim (fails Refused(_)) == (wanted is none)
   claim value_of(flash, record, field)
     == if succeeds { wanted } else { value_of(old flash, record, field) }
-  claim keeps_other_values(old flash, flash, record, field)
+  claim keeps_all_but_field(old flash, flash, record, field)
   claim if fails Refused(_) { flash.chip == old flash.chip }
   claim if old flash.chip.power is :steady { never fails PowerCut(_) }
 
@@ -282,7 +296,7 @@ pub fn add(edit flash: Store, record: Str, field: Str, text: Str) {
     value_of(flash, record, field) == before
   }
 
-  claim keeps_other_values(old flash, flash, record, field)
+  claim keeps_all_but_field(old flash, flash, record, field)
   claim if fails Refused(_) { flash.chip == old flash.chip }
   claim if old flash.chip.power is :steady { never fails PowerCut(_) }
 
@@ -303,7 +317,7 @@ fn write(edit flash: Store, record: Str, field: Str, place: Place, value: u32) {
     and flash.page(place.block).find_field(field) == place.index
   claim value_of(flash, record, field)
     == if succeeds { value } else { value_of(old flash, record, field) }
-  claim keeps_other_values(old flash, flash, record, field) by {
+  claim keeps_all_but_field(old flash, flash, record, field) by {
     prove every other_record: Text {
       every other_field: Text {
         if other_record != record {
