@@ -20,7 +20,7 @@ import ./store { Damaged, Store }
 claim never uses Chip.erase except [Store.install]
 
 // A page is only replaced through `rewrite`, which stops at the last generation.
-claim never uses Store.install except [Store.create, Store.rewrite]
+claim never uses Store.install except [Store.create, store.rewrite]
 
 // An image is only edited through a store, by the function that claims to save it.
 claim never uses image.open_to_edit except [saving.edit_image]

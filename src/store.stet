@@ -317,7 +317,7 @@ pub fn Store.set(edit self, block: Size, index: Size, value: u32) -> Size fails 
   current = @pages[block] else never
   if current.update(edit @chip, block, index, value) { return block }
 
-  @rewrite(block, (last, cells) => last.successor(cells, last.one_update(index, value)))
+  rewrite(edit self, block, (last, cells) => last.successor(cells, last.one_update(index, value)))
 }
 
 // Sets the chosen fields of the record that's in `block` to zero, as one update. Returns the block
@@ -378,7 +378,7 @@ pub fn Store.reset(edit self, block: Size, chosen: [Bool]) -> Size fails PowerCu
   if not changing[first + 1..].has(true) { return @set(block, first, 0) }
 
   // Each patch takes effect by its own mark, so only a new page can change several fields at once.
-  @rewrite(block, (last, cells) => last.successor(cells, zero_updates(chosen)))
+  rewrite(edit self, block, (last, cells) => last.successor(cells, zero_updates(chosen)))
 }
 
 fn zero_updates(chosen: [Bool]) -> List<u32?> {
@@ -447,7 +447,7 @@ pub fn Store.alter(edit self, block: Size, changes: [FieldChange]) -> Size
   if needed > current.size { fail AlterError.too_large(needed) }
   if current.is_unchanged_by(@chip.cells(block), planned) { return block }
 
-  @rewrite(block, (last, cells) => last.altered(cells, planned) else never)
+  rewrite(edit self, block, (last, cells) => last.altered(cells, planned) else never)
 }
 
 // Removes the record that's in `block`.
@@ -466,16 +466,17 @@ pub fn Store.remove(edit self, block: Size) fails PowerCut | Damaged {
     was.header.generation == last_generation and @chip == old @chip
   }
 
-  _ = @rewrite(block, (last, _) => last.tombstone())
+  _ = rewrite(edit self, block, (last, _) => last.tombstone())
 }
 
 // Replaces the page in `block` with the one that `next` makes from that page and its cells, and
 // returns the new one's block. A forged page may be at the last generation, and so have no next.
-inline fn Store.rewrite(edit self, block: Size, next: fn(Page, [u8]) -> Page) -> Size
+// It isn't a method, since Store's claims would then need proving for any `next` at all.
+inline fn rewrite(edit flash: Store, block: Size, next: fn(Page, [u8]) -> Page) -> Size
     fails PowerCut | Damaged {
-  current = @page(block)
+  current = flash.page(block)
   if current.header.generation == last_generation { fail Damaged { block } }
-  @install(next(current, @chip.cells(block)), replaces: block)
+  flash.install(next(current, flash.chip.cells(block)), replaces: block)
 }
 
 // Writes a page to a spare, and returns that block. The block that it replaces becomes a spare.
