@@ -373,12 +373,13 @@ pub fn Store.reset(edit self, block: Size, chosen: [Bool]) -> Size fails PowerCu
     }
   }
 
-  changing = List.filled_by(chosen.size, i => chosen[i] and @value(block, i) != 0)
+  (current, cells) = (@page(block), @chip.cells(block))
+  changing = List.filled_by(chosen.size, i => chosen[i] and current.fields[i].value(cells) != 0)
   first = changing.find(true) else return block
   if not changing[first + 1..].has(true) { return @set(block, first, 0) }
 
   // Each patch takes effect by its own mark, so only a new page can change several fields at once.
-  rewrite(edit self, block, (last, cells) => last.successor(cells, zero_updates(chosen)))
+  rewrite(edit self, block, (last, its_cells) => last.successor(its_cells, zero_updates(chosen)))
 }
 
 fn zero_updates(chosen: [Bool]) -> List<u32?> {
