@@ -109,7 +109,7 @@ fn report_stop(stopped: Stopped) -> u8 {
   }
 }
 
-fn main() -> u8 {
+pub fn main() -> u8 {
   command = cli.read<Command>("flashrec") catch e { return cli.report(e) }
   run(command) catch failure {
     return match failure {

@@ -7,26 +7,7 @@ import server/scenarios {
 import unix
 import ./chip
 import ./header
-
-// Runs a command that has to succeed, and returns what it prints.
-fn ok(arguments: Str, input: Str = "") -> Text {
-  outcome = run_command(arguments, input)
-  expect (outcome.exit_code, outcome.stderr) == (0, "")
-  outcome.stdout
-}
-
-fn failure(exit_code: Int, message: Str) -> CommandResult {
-  CommandResult { exit_code, stderr: "flashrec: {message}\n" }
-}
-
-// The image "w" has one record and one spare. A page has room for just one color patch.
-fn with_watch(scene: fn()) {
-  scenarios.run(main, autostart: false, () => {
-    _ = ok("format w --blocks 2 --block-size 77")
-    _ = ok("create w face steps:counter dark:flag accent:color")
-    scene()
-  })
-}
+import ./end_to_end/machine { bytes_of, failure, ok, on_new_machine, power_cut, with_watch }
 
 test "values are kept from one run to the next" with scenarios {
   with_watch(() => {
@@ -77,9 +58,9 @@ const refusals: List<(Text, Text)> = [
 test "a request that's refused changes nothing" with scenarios {
   with_watch(() => {
     _ = ok("add w face steps")
-    before = read_file_bytes("w")
+    before = bytes_of("w")
     for (command, message) in refusals { expect run_command(command) == failure(1, message) }
-    expect read_file_bytes("w") == before
+    expect bytes_of("w") == before
   })
 }
 
@@ -88,18 +69,18 @@ test "a malformed change is refused, along with the good ones" with scenarios {
     + " rename:dark: rename:dark:a/b rename:dark:a:b a:flag add:{"n".repeat(256)}:flag"
   forms = "add:NAME:counter, add:NAME:flag, add:NAME:color, drop:NAME or rename:OLD:NEW"
   with_watch(() => {
-    before = read_file_bytes("w")
+    before = bytes_of("w")
     for change in malformed.words() {
       expect run_command("alter w face drop:steps {change}")
         == failure(1, "{change} should be {forms}")
     }
 
-    expect read_file_bytes("w") == before
+    expect bytes_of("w") == before
   })
 }
 
 test "records are altered and removed with no erase while there are blank blocks" with scenarios {
-  scenarios.run(main, autostart: false, () => {
+  on_new_machine(() => {
     _ = ok("format w.img --blocks 10")
     lines = """
       create face steps:counter dark:flag accent:color
@@ -131,7 +112,7 @@ test "records are altered and removed with no erase while there are blank blocks
 }
 
 test "an altered record may just fill the smallest block" with scenarios {
-  scenarios.run(main, autostart: false, () => {
+  on_new_machine(() => {
     _ = ok("format small.img --blocks 2 --block-size 64")
     lines = """
       create a steps:counter
@@ -151,14 +132,14 @@ test "an alter that ends where it began leaves the image, though a step was too 
     with scenarios {
   with_watch(() => {
     _ = ok("set w face dark on")
-    before = read_file_bytes("w")
+    before = bytes_of("w")
     _ = ok("alter w face add:a:color rename:dark:b rename:b:dark drop:a --cut-after 0")
-    expect read_file_bytes("w") == before
+    expect bytes_of("w") == before
   })
 }
 
 test "a reset zeroes the named fields, or all of them" with scenarios {
-  scenarios.run(main, autostart: false, () => {
+  on_new_machine(() => {
     _ = ok("format day.img")
     lines = """
       create today steps:counter floors:counter goal:flag accent:color
@@ -201,10 +182,10 @@ test "a reset zeroes the named fields, or all of them" with scenarios {
 test "the order of a reset's names makes no difference to the image" with scenarios {
   with_watch(() => {
     _ = ok("run w", "add face steps\nset face dark on\nset face accent ff8800\n")
-    write_file("x", read_file_bytes("w") else panic("it exists"))
+    write_file("x", bytes_of("w"))
     _ = ok("reset w face")
     _ = ok("reset x face {each("steps dark accent", "accent steps dark")}")
-    expect read_file_bytes("x") == read_file_bytes("w")
+    expect bytes_of("x") == bytes_of("w")
   })
 }
 
@@ -217,7 +198,7 @@ test "a file that can't be used is reported" with scenarios {
     write_file("x", "not an image, though it's long enough")
     expect run_command("add x face steps") == failure(2, "that file isn't a flash image")
 
-    var damaged = read_file_bytes("w") else panic("it exists")
+    var damaged = bytes_of("w")
     damaged[33] = 0
     write_file("x", damaged)
     expect run_command("get x face steps")
@@ -234,7 +215,7 @@ fn set_generation(edit block: [u8], generation: Size) {
 test "a forged page at the last generation isn't replaced by one that can't be read"
     with scenarios {
   with_watch(() => {
-    var forged = read_file_bytes("w") else panic("it exists")
+    var forged = bytes_of("w")
     set_generation(edit forged[33..110], header.last_generation)
     write_file("w", forged)
 
@@ -244,20 +225,20 @@ test "a forged page at the last generation isn't replaced by one that can't be r
       "add face steps\nset face dark on\nreset face\n",
     )
     expect run_command("run w", lines) == failure(2, "block 0 is damaged, and not by a power cut")
-    expect read_file_bytes("w") == forged
+    expect bytes_of("w") == forged
   })
 }
 
 test "a tombstone, and the record after it, stop at the last generation too" with scenarios {
   (generations_left, block) = each((0, 0), (1, 1))
   with_watch(() => {
-    var forged = read_file_bytes("w") else panic("it exists")
+    var forged = bytes_of("w")
     set_generation(edit forged[33..110], header.last_generation - generations_left)
     write_file("w", forged)
 
     expect run_command("run w", "remove face\ncreate face dark:flag\n")
       == failure(2, "block {block} is damaged, and not by a power cut")
-    expect read_file_bytes("w") == forged
+    expect bytes_of("w") == forged
   })
 }
 
@@ -266,7 +247,7 @@ test "a forged page that repeats a field's name can be reset or removed, but not
   with_watch(() => {
     _ = ok("set w face accent ff8800")
     _ = ok("alter w face rename:accent:tint")
-    var forged = read_file_bytes("w") else panic("it exists")
+    var forged = bytes_of("w")
     var twins = header.read(forged[110..]) else panic("the block has a page")
     twins.entries[2].name = "dark"
     forged[110..][..twins.size()].copy_from(twins.sealed())
@@ -274,7 +255,7 @@ test "a forged page that repeats a field's name can be reset or removed, but not
 
     expect run_command("alter w face drop:dark")
       == failure(2, "block 1 is damaged, and not by a power cut")
-    expect read_file_bytes("w") == forged
+    expect bytes_of("w") == forged
 
     _ = ok("run w", "set face dark on\nreset face dark\n")
     expect ok("show w").contains("face dark off\nface dark #ff8800\n")
@@ -290,20 +271,20 @@ const last_count_code: u64 = 3 << 55
 test "an erase count at its limit isn't replaced by one that can't be read" with scenarios {
   with_watch(() => {
     for color in 1..=3 { _ = ok("set w face accent 00000{color}") }
-    var forged = read_file_bytes("w") else panic("it exists")
+    var forged = bytes_of("w")
     forged.store_le64(17, last_count_code)
     write_file("w", forged)
 
     expect run_command("run w", "add face steps\nset face accent 000004\n")
       == failure(2, "block 0's erase count can't go any higher")
-    expect read_file_bytes("w") == forged
+    expect bytes_of("w") == forged
   })
 }
 
 test "show adds up erase counts of any size" with scenarios {
   with_watch(() => {
     _ = ok("format x --blocks 128 --block-size 64")
-    var forged = read_file_bytes("x") else panic("it exists")
+    var forged = bytes_of("x")
     for block in 0..128 { forged.store_le64(17 + 8 * block, last_count_code) }
     write_file("x", forged)
     expect ok("show x").starts_with("erases: 9223372036854775808 (72057594037927936 ")
@@ -315,10 +296,10 @@ const edges: List<Size> = [0, 0xff, 0xffff, 0xffff_ffff, (1 << 56) - 1, 1 << 56]
 
 test "whatever numbers an image holds, it stays readable and nothing crashes" with scenarios {
   (erases, generation, blocks) = (each(edges), each(edges), each(2, chip.max_blocks))
-  scenarios.run(main, autostart: false, () => {
+  on_new_machine(() => {
     _ = ok("format w --blocks {blocks} --block-size 77")
     _ = ok("create w face steps:counter dark:flag accent:color")
-    var forged = read_file_bytes("w") else panic("it exists")
+    var forged = bytes_of("w")
     for block in 0..blocks {
       forged.store_le64(17 + 8 * block, u64(erases ^ (erases >> 1)))
     }
@@ -328,12 +309,12 @@ test "whatever numbers an image holds, it stays readable and nothing crashes" wi
 
     var saved = "#000000"
     for color in ["#000001", "#000002", "#000003", "#000004"] {
-      before = read_file_bytes("w")
+      before = bytes_of("w")
       outcome = run_command("set w face accent {color}")
       if outcome.exit_code == 0 {
         saved = color
       } else {
-        expect outcome.exit_code == 2 and read_file_bytes("w") == before
+        expect outcome.exit_code == 2 and bytes_of("w") == before
         expect max(erases, generation) >= (1 << 56) - 1
       }
 
@@ -383,7 +364,7 @@ test "layout shows room moving to the field that used up its own" with scenarios
 }
 
 test "the smallest chip reaches its highest count, its first erase and a cut" with scenarios {
-  scenarios.run(main, autostart: false, () => {
+  on_new_machine(() => {
     expect ok("format tiny.img --blocks 2 --block-size 64") == ""
     lines = """
       create face steps:counter backdrop:color
@@ -423,17 +404,15 @@ test "a reader that goes away ends the tool quietly" with scenarios {
   })
 }
 
-const power_cut = CommandResult { exit_code: 3, stderr: "flashrec: the power was cut\n" }
-
 test "a cut edit leaves its bits in the image, and the old value" with scenarios {
   with_watch(() => {
-    before = read_file_bytes("w")
+    before = bytes_of("w")
     expect run_command("add w face steps --cut-after 0") == power_cut
-    expect read_file_bytes("w") == before
+    expect bytes_of("w") == before
 
     // This color has 14 zeros, and its mark is one more.
     expect run_command("set w face accent ff8800 --cut-after 14 --seed 5") == power_cut
-    expect read_file_bytes("w") != before and ok("get w face accent") == "#000000\n"
+    expect bytes_of("w") != before and ok("get w face accent") == "#000000\n"
 
     _ = ok("set w face accent ff8800 --cut-after 1")
     expect ok("get w face accent") == "#ff8800\n"
@@ -492,7 +471,7 @@ test "a script's comment may be in Latin-1" with scenarios {
 
 test "a script with a mistake changes nothing" with scenarios {
   with_watch(() => {
-    before = read_file_bytes("w")
+    before = bytes_of("w")
     expect run_command("run w", "add face steps\nset face dark yes\n")
       == failure(1, "line 2: dark is a flag, so it takes on or off")
     expect run_command("run w", "create a/b c:flag\n")
@@ -500,20 +479,20 @@ test "a script with a mistake changes nothing" with scenarios {
     expect run_command("run w", [0xff, '\n']) == failure(1, "line 1: it isn't UTF-8")
     expect run_command("run w", "set face dark\n").stderr
       .starts_with("flashrec: line 1: expected set")
-    expect read_file_bytes("w") == before
+    expect bytes_of("w") == before
   })
 }
 
 test "a script whose last line has no newline changes nothing" with scenarios {
   with_watch(() => {
     _ = ok("set w face accent ff8800")
-    before = read_file_bytes("w")
+    before = bytes_of("w")
     for last in ["reset face", "set face steps 94", "# midni", " "] {
       expect run_command("run w", "add face steps 7\n\n{last}")
         == failure(1, "line 3: it has no newline, so the script may have been cut short")
     }
 
-    expect ok("run w", "") == "" and read_file_bytes("w") == before
+    expect ok("run w", "") == "" and bytes_of("w") == before
   })
 }
 
@@ -542,7 +521,7 @@ test "a new name that begins with a dash is refused as any bad name is" with sce
   with_watch(() => {
     _ = ok("format x")
     _ = ok("create x face dark:flag")
-    before = read_file_bytes("x")
+    before = bytes_of("x")
     for (arguments, input) in [
       ("create x -- @@ a:flag", ""),
       ("create x -- clock @@:flag", ""),
@@ -555,13 +534,13 @@ test "a new name that begins with a dash is refused as any bad name is" with sce
         == CommandResult { ..bad, stderr: bad.stderr.replace("@@", "-h") }
     }
 
-    expect read_file_bytes("x") == before
+    expect bytes_of("x") == before
   })
 }
 
 test "an old image's names that begin with a dash work in a script, or after --" with scenarios {
   with_watch(() => {
-    var saved = read_file_bytes("w") else panic("it exists")
+    var saved = bytes_of("w")
     var dashed = header.read(saved[33..110]) else panic("the block has a page")
     dashed.record = "--help"
     dashed.entries[0].name = "-h"
@@ -584,7 +563,7 @@ test "an old image's names that begin with a dash work in a script, or after --"
 }
 
 test "a night's scripts are saved whole or refused" with scenarios {
-  scenarios.run(main, autostart: false, () => {
+  on_new_machine(() => {
     _ = ok("format night.img")
     lines = "\u{feff}create face steps:counter goal-met:flag accent:color\r\n# day\r\n\r\n"
       + "set face steps 500\r\nset face goal-met on\nset face accent ff8800\r\n"
@@ -670,7 +649,7 @@ test "whatever fails, a reset zeroes all of its fields or none" with scenarios {
 }
 
 test "a record is kept though its image's format stopped before syncing the folder" with scenarios {
-  scenarios.run(main, autostart: false, () => {
+  on_new_machine(() => {
     scenarios.set_disk_fault(:error_after(1))
     expect run_command("format w --blocks 2 --block-size 64").exit_code == 2
     scenarios.set_disk_fault(:ok)
@@ -694,7 +673,7 @@ test "what a command reports as saved lasts, wherever the one before it stopped"
   (operation, is_sync) = (each(0..20), each(false, true))
   image_name = each("w", "links/w")
   colors = List.filled_by(4, i => "set face accent 00000{i + 1}\n").join("")
-  scenarios.run(main, autostart: false, () => {
+  on_new_machine(() => {
     machine = scenarios.main_host()
     machine.run_function(() => {
       io.make_folders("links")
@@ -791,7 +770,7 @@ fn values_in(image_name: Str) -> Text { ok("show {image_name}").cut_text("erases
 
 // What "w" would hold after each number of the day's lines, from none to all.
 fn values_through_day() -> List<Text> {
-  write_file("x", read_file_bytes("w") else panic("it exists"))
+  write_file("x", bytes_of("w"))
   var values: List<Text> = [values_in("x")]
   for line in day {
     _ = ok("run x", line)
