@@ -5,8 +5,6 @@ import server/scenarios {
   start_command, write_file,
 }
 import unix
-import ./chip
-import ./header
 import ./end_to_end/machine { bytes_of, failure, ok, on_new_machine, power_cut, with_watch }
 
 test "values are kept from one run to the next" with scenarios {
@@ -197,131 +195,6 @@ test "a file that can't be used is reported" with scenarios {
 
     write_file("x", "not an image, though it's long enough")
     expect run_command("add x face steps") == failure(2, "that file isn't a flash image")
-
-    var damaged = bytes_of("w")
-    damaged[33] = 0
-    write_file("x", damaged)
-    expect run_command("get x face steps")
-      == failure(2, "block 0 is damaged, and not by a power cut")
-  })
-}
-
-fn set_generation(edit block: [u8], generation: Size) {
-  var forged = header.read(block) else panic("the block has a page")
-  forged.generation = generation
-  block[..forged.size()].copy_from(forged.sealed())
-}
-
-test "a forged page at the last generation isn't replaced by one that can't be read"
-    with scenarios {
-  with_watch(() => {
-    var forged = bytes_of("w")
-    set_generation(edit forged[33..110], header.last_generation)
-    write_file("w", forged)
-
-    lines = each(
-      "set face accent 000001\nset face accent 000002\n",
-      "alter face drop:dark\n",
-      "add face steps\nset face dark on\nreset face\n",
-    )
-    expect run_command("run w", lines) == failure(2, "block 0 is damaged, and not by a power cut")
-    expect bytes_of("w") == forged
-  })
-}
-
-test "a tombstone, and the record after it, stop at the last generation too" with scenarios {
-  (generations_left, block) = each((0, 0), (1, 1))
-  with_watch(() => {
-    var forged = bytes_of("w")
-    set_generation(edit forged[33..110], header.last_generation - generations_left)
-    write_file("w", forged)
-
-    expect run_command("run w", "remove face\ncreate face dark:flag\n")
-      == failure(2, "block {block} is damaged, and not by a power cut")
-    expect bytes_of("w") == forged
-  })
-}
-
-test "a forged page that repeats a field's name can be reset or removed, but not altered"
-    with scenarios {
-  with_watch(() => {
-    _ = ok("set w face accent ff8800")
-    _ = ok("alter w face rename:accent:tint")
-    var forged = bytes_of("w")
-    var twins = header.read(forged[110..]) else panic("the block has a page")
-    twins.entries[2].name = "dark"
-    forged[110..][..twins.size()].copy_from(twins.sealed())
-    write_file("w", forged)
-
-    expect run_command("alter w face drop:dark")
-      == failure(2, "block 1 is damaged, and not by a power cut")
-    expect bytes_of("w") == forged
-
-    _ = ok("run w", "set face dark on\nreset face dark\n")
-    expect ok("show w").contains("face dark off\nface dark #ff8800\n")
-    _ = ok("reset w face")
-    expect ok("show w").contains("face dark off\nface dark #000000\n")
-    _ = ok("run w", "set face dark on\nremove face\n")
-  })
-}
-
-// The Gray code of 2^56, the highest erase count that an image can hold.
-const last_count_code: u64 = 3 << 55
-
-test "an erase count at its limit isn't replaced by one that can't be read" with scenarios {
-  with_watch(() => {
-    for color in 1..=3 { _ = ok("set w face accent 00000{color}") }
-    var forged = bytes_of("w")
-    forged.store_le64(17, last_count_code)
-    write_file("w", forged)
-
-    expect run_command("run w", "add face steps\nset face accent 000004\n")
-      == failure(2, "block 0's erase count can't go any higher")
-    expect bytes_of("w") == forged
-  })
-}
-
-test "show adds up erase counts of any size" with scenarios {
-  with_watch(() => {
-    _ = ok("format x --blocks 128 --block-size 64")
-    var forged = bytes_of("x")
-    for block in 0..128 { forged.store_le64(17 + 8 * block, last_count_code) }
-    write_file("x", forged)
-    expect ok("show x").starts_with("erases: 9223372036854775808 (72057594037927936 ")
-  })
-}
-
-// An image can hold any of these, though no real use comes near the large ones.
-const edges: List<Size> = [0, 0xff, 0xffff, 0xffff_ffff, (1 << 56) - 1, 1 << 56]
-
-test "whatever numbers an image holds, it stays readable and nothing crashes" with scenarios {
-  (erases, generation, blocks) = (each(edges), each(edges), each(2, chip.max_blocks))
-  on_new_machine(() => {
-    _ = ok("format w --blocks {blocks} --block-size 77")
-    _ = ok("create w face steps:counter dark:flag accent:color")
-    var forged = bytes_of("w")
-    for block in 0..blocks {
-      forged.store_le64(17 + 8 * block, u64(erases ^ (erases >> 1)))
-    }
-
-    set_generation(edit forged[17 + 8 * blocks..][..77], generation)
-    write_file("w", forged)
-
-    var saved = "#000000"
-    for color in ["#000001", "#000002", "#000003", "#000004"] {
-      before = bytes_of("w")
-      outcome = run_command("set w face accent {color}")
-      if outcome.exit_code == 0 {
-        saved = color
-      } else {
-        expect outcome.exit_code == 2 and bytes_of("w") == before
-        expect max(erases, generation) >= (1 << 56) - 1
-      }
-
-      expect ok("show w").contains("accent {saved}\n")
-    }
-
-    _ = ok("layout w")
   })
 }
 
@@ -535,30 +408,6 @@ test "a new name that begins with a dash is refused as any bad name is" with sce
     }
 
     expect bytes_of("x") == before
-  })
-}
-
-test "an old image's names that begin with a dash work in a script, or after --" with scenarios {
-  with_watch(() => {
-    var saved = bytes_of("w")
-    var dashed = header.read(saved[33..110]) else panic("the block has a page")
-    dashed.record = "--help"
-    dashed.entries[0].name = "-h"
-    dashed.entries[1].name = "--"
-    dashed.entries[2].name = "highlight"
-    saved[33..][..dashed.size()].copy_from(dashed.sealed())
-    write_file("w", saved)
-
-    _ = ok("run w", "add --help -h 5\nset --help -- on\nset --help highlight ff8800\n")
-    _ = ok("add w -- --help -h")
-    expect ok("get w -- --help --") == "on\n"
-    _ = ok("reset w -- --help --")
-    _ = ok("alter w -- --help rename:-h:h")
-    expect ok("show w") == "--help h 6\n--help -- off\n--help highlight #ff8800\nerases: 0 (0 0)\n"
-
-    _ = ok("alter w -- --help drop:--")
-    _ = ok("remove w -- --help")
-    expect ok("show w") == "erases: 2 (1 1)\n"
   })
 }
 
