@@ -1,11 +1,10 @@
 // These tests run the real main on a simulated machine.
-import file_details
-import server/scenarios {
-  CommandResult, check_all_or_nothing, check_concurrent, read_file_bytes, run_command,
-  start_command, write_file,
-}
 import unix
-import ./end_to_end/machine { bytes_of, failure, ok, on_new_machine, power_cut, with_watch }
+import server/scenarios { CommandResult, read_file_bytes, run_command, start_command, write_file }
+import ./end_to_end/machine {
+  DiskOperation, break_disk, bytes_of, failure, ok, on_new_machine, power_cut, restart_disk,
+  with_watch,
+}
 
 test "values are kept from one run to the next" with scenarios {
   with_watch(() => {
@@ -345,123 +344,11 @@ test "a new name that begins with a dash is refused as any bad name is" with sce
   })
 }
 
-// The machine that runs the simulation can fail too.
-
-const read_all: List<Text> = ["get w face steps", "get w face dark", "get w face accent"]
-
-// With one color patch in a page, each number of earlier colors makes the next a different update.
-table Stage    | colors_before: Int {
-  in_place     | 0
-  blank_spare  | 1
-  erased_spare | 3
-}
-
-fn set_up(stage: Stage) {
-  _ = ok("add w face steps 5")
-  for color in 0..stage.colors_before { _ = ok("set w face accent 00001{color}") }
-}
-
-test "whatever fails, a color is the old one or the new one" with scenarios {
-  stage = each(Stage.all)
-  with_watch(() => {
-    set_up(stage)
-    check_all_or_nothing("set w face accent ff8800", reads: read_all)
-  })
-}
-
-test "whatever fails, a counter is the old one or the new one" with scenarios {
-  amount = each(3, 5000)
-  with_watch(() => check_all_or_nothing("add w face steps {amount}", reads: read_all))
-}
-
-test "whatever fails, an image or a record is made whole or not at all" with scenarios {
-  command = each("format y --blocks 2 --block-size 64", "create x face dark:flag")
-  with_watch(() => {
-    _ = ok("format x --blocks 2 --block-size 64")
-    check_all_or_nothing(command, reads: ["show x", "show y"])
-  })
-}
-
-test "whatever fails, a record is altered or removed whole or not at all" with scenarios {
-  set_time_limit(120s)
-  stage = each(Stage.all)
-  command = each("remove w face", "alter w face drop:dark rename:steps:dark add:steps:flag")
-  with_watch(() => {
-    set_up(stage)
-    check_all_or_nothing(command, reads: read_all)
-  })
-}
-
-test "whatever fails, a reset zeroes all of its fields or none" with scenarios {
-  set_time_limit(120s)
-  stage = each(Stage.all)
-  with_watch(() => {
-    set_up(stage)
-    check_all_or_nothing("reset w face", reads: read_all)
-  })
-}
-
-test "a record is kept though its image's format stopped before syncing the folder" with scenarios {
-  on_new_machine(() => {
-    scenarios.set_disk_fault(:error_after(1))
-    expect run_command("format w --blocks 2 --block-size 64").exit_code == 2
-    scenarios.set_disk_fault(:ok)
-
-    _ = ok("create w face dark:flag")
-    scenarios.main_host().edit_disk(disk => disk.restart(0))
-    expect ok("get w face dark") == "off\n"
-  })
-}
-
-// Between them, these make an image and a record, and then patch, rewrite, erase and cut the power.
-const history: List<Text> = [
-  "format w --blocks 2 --block-size 64",
-  "create w face steps:counter accent:color",
-  "run w",
-  "run w --cut-after 200",
-]
-
-test "what a command reports as saved lasts, wherever the one before it stopped" with scenarios {
-  stopped = each(0..history.size)
-  (operation, is_sync) = (each(0..20), each(false, true))
-  image_name = each("w", "links/w")
-  colors = List.filled_by(4, i => "set face accent 00000{i + 1}\n").join("")
-  on_new_machine(() => {
-    machine = scenarios.main_host()
-    machine.run_function(() => {
-      io.make_folders("links")
-      file_details.make_symlink("../w", at: "links/w")
-    })
-
-    for command in history[..stopped] { _ = ok(command, colors) }
-    machine.edit_disk(disk => {
-      if is_sync {
-        disk.syncs_before_failure = operation
-      } else {
-        disk.failing_changes = [operation]
-      }
-    })
-
-    _ = run_command(history[stopped], colors)
-    machine.edit_disk(disk => {
-      disk.syncs_before_failure = none
-      disk.failing_changes = []
-    })
-
-    if read_file_bytes("w") is none { _ = ok(history[0]) }
-    has_record = ok("show w").starts_with("face")
-    _ = ok(if has_record { "add {image_name} face steps" } else { "create {image_name} a b:flag" })
-    saved = ok("show w")
-    machine.edit_disk(disk => disk.restart(0))
-    expect ok("show w") == saved
-  })
-}
-
 test "a script that the disk stops says at which line" with scenarios {
   with_watch(() => {
     _ = ok("format x")
     _ = ok("create x f s:counter")
-    scenarios.main_host().edit_disk(disk => { disk.syncs_before_failure = 42 })
+    break_disk(:sync, after: 42)
     outcome = run_command("run x", "add f s\n".repeat(100))
     expect outcome.exit_code == 2
     expect outcome.stderr.starts_with(
@@ -539,18 +426,10 @@ fn stopped_line(stderr: Str) -> Int {
 }
 
 test "wherever the disk fails, a script has saved what it says" with scenarios {
-  (operation, is_sync) = (each(0..48), each(false, true))
+  (operation, failing) = (each(0..48), each(DiskOperation.all))
   with_watch(() => {
     values = values_through_day()
-    machine = scenarios.main_host()
-    machine.edit_disk(disk => {
-      if is_sync {
-        disk.syncs_before_failure = operation
-      } else {
-        disk.failing_changes = [operation]
-      }
-    })
-
+    break_disk(failing, after: operation)
     outcome = run_command("run w", day.join(""))
     var allowed = values[day.size..]
     if outcome != CommandResult {} {
@@ -563,7 +442,7 @@ test "wherever the disk fails, a script has saved what it says" with scenarios {
     }
 
     expect allowed.has(values_in("w"))
-    machine.edit_disk(disk => disk.restart(operation))
+    restart_disk(operation)
     expect allowed.has(values_in("w"))
   })
 }
@@ -581,7 +460,7 @@ test "whenever a signal comes, a script stops promptly and has saved what it say
 
     // No line takes more than three syncs.
     exit_code = process.wait_for_exit(30s)
-    scenarios.main_host().edit_disk(disk => disk.restart(0))
+    restart_disk()
     if syncs == 0 {
       expect (process.stderr(), values_in("w")) == ("", values[0])
     } else if exit_code == 0 {
@@ -593,23 +472,5 @@ test "whenever a signal comes, a script stops promptly and has saved what it say
     }
 
     expect exit_code == Int(signal.exit_code())
-  })
-}
-
-table Concurrent | arguments: Str {
-  add            | "add w face steps 2"
-  rewrite        | "set w face accent ff8800"
-  alter          | "alter w face drop:steps add:steps:counter"
-  remove         | "remove w face"
-  reset          | "reset w face"
-  show           | "show w"
-}
-
-test "two commands at once act as if one ran after the other" with scenarios {
-  set_time_limit(120s)
-  (first, second) = (each(Concurrent.all), each(Concurrent.all))
-  with_watch(() => {
-    set_up(:erased_spare)
-    check_concurrent(first.arguments, second.arguments, reads: ["show w"])
   })
 }

@@ -1,4 +1,5 @@
-// The tests in this folder run the real main on a simulated machine, and share these helpers.
+// Helpers for main.tests and the tests in this folder, which run the real main on a simulated
+// machine.
 import server/scenarios { CommandResult, read_file_bytes, run_command }
 import /src/main
 
@@ -27,3 +28,25 @@ pub fn failure(exit_code: Int, message: Str) -> CommandResult {
 pub const power_cut = failure(3, "the power was cut")
 
 pub fn bytes_of(file: Str) -> List<u8> { read_file_bytes(file) else panic("{file} is missing") }
+
+pub type DiskOperation = change | sync
+
+// The disk lets so many operations of that kind through, and fails the next.
+pub fn break_disk(failing: DiskOperation, after: Size) {
+  scenarios.main_host().edit_disk(disk => {
+    match failing {
+      :change => disk.failing_changes = [after]
+      :sync => disk.syncs_before_failure = after
+    }
+  })
+}
+
+pub fn mend_disk() {
+  scenarios.main_host().edit_disk(disk => {
+    disk.failing_changes = []
+    disk.syncs_before_failure = none
+  })
+}
+
+// The disk loses power. The seed picks what's left of the writes that weren't synced.
+pub fn restart_disk(seed: Size = 0) { scenarios.main_host().edit_disk(disk => disk.restart(seed)) }
