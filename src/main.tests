@@ -1,4 +1,5 @@
-// These tests run the real main on a simulated machine.
+// What each command does, refuses and prints, with the real main on a simulated machine. Scripts,
+// forged images and failures of that machine are tested in end_to_end/.
 import server/scenarios { CommandResult, read_file_bytes, run_command, start_command, write_file }
 import ./end_to_end/machine { bytes_of, failure, ok, on_new_machine, power_cut, with_watch }
 
@@ -72,6 +73,38 @@ test "a malformed change is refused, along with the good ones" with scenarios {
   })
 }
 
+test "a new name that begins with a dash is refused as any bad name is" with scenarios {
+  with_watch(() => {
+    _ = ok("format x")
+    _ = ok("create x face dark:flag")
+    before = bytes_of("x")
+    for (arguments, input) in [
+      ("create x -- @@ a:flag", ""),
+      ("create x -- clock @@:flag", ""),
+      ("alter x face add:@@:flag", ""),
+      ("alter x face rename:dark:@@ rename:@@:night", ""),
+      ("run x", "create @@ a:flag\n"),
+    ] {
+      bad = run_command(arguments, input)
+      expect run_command(arguments.replace("@@", "-h"), input.replace("@@", "-h"))
+        == CommandResult { ..bad, stderr: bad.stderr.replace("@@", "-h") }
+    }
+
+    expect bytes_of("x") == before
+  })
+}
+
+test "a file that can't be used is reported" with scenarios {
+  with_watch(() => {
+    expect run_command("format w") == failure(2, `"w": it already exists`)
+    expect run_command("add x face steps") == failure(2, `"x": no such file or folder`)
+    expect run_command("format x --blocks 1").exit_code == 2 and read_file_bytes("x") is none
+
+    write_file("x", "not an image, though it's long enough")
+    expect run_command("add x face steps") == failure(2, "that file isn't a flash image")
+  })
+}
+
 test "records are altered and removed with no erase while there are blank blocks" with scenarios {
   on_new_machine(() => {
     _ = ok("format w.img --blocks 10")
@@ -131,6 +164,25 @@ test "an alter that ends where it began leaves the image, though a step was too 
   })
 }
 
+test "a removed record is unknown, and its name and space can be used again" with scenarios {
+  with_watch(() => {
+    _ = ok("add w face steps 12")
+    expect run_command("remove w face --cut-after 50 --seed 3") == power_cut
+    expect ok("get w face steps") == "12\n"
+
+    expect ok("remove w face") == ""
+    expect ok("show w") == "erases: 0 (0 0)\n" and ok("layout w") == ""
+    for command in ["get w face steps", "set w face dark on", "add w face steps", "remove w face"] {
+      expect run_command(command) == failure(1, "there's no record named face")
+    }
+
+    _ = ok("create w face steps:counter")
+    expect ok("show w") == "face steps 0\nerases: 1 (1 0)\n"
+    _ = ok("run w", "remove face\ncreate clock dark:flag\n")
+    expect ok("show w") == "clock dark off\nerases: 3 (2 1)\n"
+  })
+}
+
 test "a reset zeroes the named fields, or all of them" with scenarios {
   on_new_machine(() => {
     _ = ok("format day.img")
@@ -182,17 +234,6 @@ test "the order of a reset's names makes no difference to the image" with scenar
   })
 }
 
-test "a file that can't be used is reported" with scenarios {
-  with_watch(() => {
-    expect run_command("format w") == failure(2, `"w": it already exists`)
-    expect run_command("add x face steps") == failure(2, `"x": no such file or folder`)
-    expect run_command("format x --blocks 1").exit_code == 2 and read_file_bytes("x") is none
-
-    write_file("x", "not an image, though it's long enough")
-    expect run_command("add x face steps") == failure(2, "that file isn't a flash image")
-  })
-}
-
 test "show prints the values and the erase counts" with scenarios {
   with_watch(() => {
     for color in 1..=6 { _ = ok("set w face accent 00000{color}") }
@@ -231,6 +272,42 @@ test "layout shows room moving to the field that used up its own" with scenarios
   })
 }
 
+test "a reader that goes away ends the tool quietly" with scenarios {
+  with_watch(() => {
+    process = start_command(each("show w", "get w face steps"))
+    process.close_output()
+    expect process.wait_for_exit(1m) == 141 and process.stderr() == ""
+  })
+}
+
+test "a cut edit leaves its bits in the image, and the old value" with scenarios {
+  with_watch(() => {
+    before = bytes_of("w")
+    expect run_command("add w face steps --cut-after 0") == power_cut
+    expect bytes_of("w") == before
+
+    // This color has 14 zeros, and its mark is one more.
+    expect run_command("set w face accent ff8800 --cut-after 14 --seed 5") == power_cut
+    expect bytes_of("w") != before and ok("get w face accent") == "#000000\n"
+
+    _ = ok("set w face accent ff8800 --cut-after 1")
+    expect ok("get w face accent") == "#ff8800\n"
+  })
+}
+
+test "each interrupted erase is counted" with scenarios {
+  with_watch(() => {
+    for color in 1..=3 { _ = ok("set w face accent 00000{color}") }
+    for flips in [0, 10, 10, 10] {
+      expect run_command("set w face accent 000004 --cut-after {flips}") == power_cut
+    }
+
+    expect ok("show w").ends_with("accent #000003\nerases: 3 (3 0)\n")
+    _ = ok("set w face accent 000004")
+    expect ok("show w").ends_with("accent #000004\nerases: 4 (4 0)\n")
+  })
+}
+
 test "the smallest chip reaches its highest count, its first erase and a cut" with scenarios {
   on_new_machine(() => {
     expect ok("format tiny.img --blocks 2 --block-size 64") == ""
@@ -261,81 +338,5 @@ test "the smallest chip reaches its highest count, its first erase and a cut" wi
     expect run_command("create tiny.img draft dark:flag")
       == failure(1, "the flash is full: its last free block has to stay a spare")
     expect ok("show tiny.img") == "face steps 4294967295\nface backdrop #ffffff\nerases: 1 (1 0)\n"
-  })
-}
-
-test "a reader that goes away ends the tool quietly" with scenarios {
-  with_watch(() => {
-    process = start_command(each("show w", "get w face steps"))
-    process.close_output()
-    expect process.wait_for_exit(1m) == 141 and process.stderr() == ""
-  })
-}
-
-test "a cut edit leaves its bits in the image, and the old value" with scenarios {
-  with_watch(() => {
-    before = bytes_of("w")
-    expect run_command("add w face steps --cut-after 0") == power_cut
-    expect bytes_of("w") == before
-
-    // This color has 14 zeros, and its mark is one more.
-    expect run_command("set w face accent ff8800 --cut-after 14 --seed 5") == power_cut
-    expect bytes_of("w") != before and ok("get w face accent") == "#000000\n"
-
-    _ = ok("set w face accent ff8800 --cut-after 1")
-    expect ok("get w face accent") == "#ff8800\n"
-  })
-}
-
-test "a removed record is unknown, and its name and space can be used again" with scenarios {
-  with_watch(() => {
-    _ = ok("add w face steps 12")
-    expect run_command("remove w face --cut-after 50 --seed 3") == power_cut
-    expect ok("get w face steps") == "12\n"
-
-    expect ok("remove w face") == ""
-    expect ok("show w") == "erases: 0 (0 0)\n" and ok("layout w") == ""
-    for command in ["get w face steps", "set w face dark on", "add w face steps", "remove w face"] {
-      expect run_command(command) == failure(1, "there's no record named face")
-    }
-
-    _ = ok("create w face steps:counter")
-    expect ok("show w") == "face steps 0\nerases: 1 (1 0)\n"
-    _ = ok("run w", "remove face\ncreate clock dark:flag\n")
-    expect ok("show w") == "clock dark off\nerases: 3 (2 1)\n"
-  })
-}
-
-test "each interrupted erase is counted" with scenarios {
-  with_watch(() => {
-    for color in 1..=3 { _ = ok("set w face accent 00000{color}") }
-    for flips in [0, 10, 10, 10] {
-      expect run_command("set w face accent 000004 --cut-after {flips}") == power_cut
-    }
-
-    expect ok("show w").ends_with("accent #000003\nerases: 3 (3 0)\n")
-    _ = ok("set w face accent 000004")
-    expect ok("show w").ends_with("accent #000004\nerases: 4 (4 0)\n")
-  })
-}
-
-test "a new name that begins with a dash is refused as any bad name is" with scenarios {
-  with_watch(() => {
-    _ = ok("format x")
-    _ = ok("create x face dark:flag")
-    before = bytes_of("x")
-    for (arguments, input) in [
-      ("create x -- @@ a:flag", ""),
-      ("create x -- clock @@:flag", ""),
-      ("alter x face add:@@:flag", ""),
-      ("alter x face rename:dark:@@ rename:@@:night", ""),
-      ("run x", "create @@ a:flag\n"),
-    ] {
-      bad = run_command(arguments, input)
-      expect run_command(arguments.replace("@@", "-h"), input.replace("@@", "-h"))
-        == CommandResult { ..bad, stderr: bad.stderr.replace("@@", "-h") }
-    }
-
-    expect bytes_of("x") == before
   })
 }
