@@ -13,6 +13,42 @@ fn Store.restarted(self) -> Store { Store.mount(Chip.new(@chip.block_size, @chip
 
 fn Store.erases(self) -> List<Int> { @chip.blocks.map(block => block.erases) }
 
+fn Store.block_of(self, record: Str) -> Size { @find(record) else panic("{record} is lost") }
+
+fn Store.values(self, record: Str) -> List<u32> {
+  block = @block_of(record)
+  List.filled_by(@page(block).fields.size, index => @value(block, index))
+}
+
+fn Store.rooms(self, record: Str) -> List<Size> {
+  @page(@block_of(record)).fields.map(field => field.room())
+}
+
+type Action = create | set(index: Size, value: u32) | alter([FieldChange]) | reset([Bool]) | remove
+
+// Returns false if the power failed first.
+fn Store.attempt(edit self, record: Name, action: Action) -> Bool {
+  {
+    match action {
+      :create => @create(record, face)
+      :set(index, value) => _ = @set(@block_of(record), index, value)
+      :alter(changes) => _ = @alter(@block_of(record), changes)
+      :reset(chosen) => _ = @reset(@block_of(record), chosen)
+      :remove => @remove(@block_of(record))
+    }
+  } catch PowerCut(_) {
+    return false
+  }
+
+  true
+}
+
+fn store_with(records: [Name], blocks: Size, block_size: Size) -> Store {
+  var store = Store.mount(Chip.blank(blocks, block_size))
+  for record in records { store.create(record, face) }
+  store
+}
+
 test "records are found again, and one block stays a spare" {
   var store = Store.mount(Chip.blank(3, 128))
   store.create("a", face)
@@ -67,29 +103,10 @@ test "a chip that no power cut could have left is refused" {
   expect Store.mount(Chip.new(128, [a, b])) fails Damaged { block: 1 }
 }
 
-fn Store.block_of(self, record: Str) -> Size { @find(record) else panic("{record} is lost") }
-
-fn Store.values(self, record: Str) -> List<u32> {
-  block = @block_of(record)
-  List.filled_by(@page(block).fields.size, index => @value(block, index))
-}
-
-// Returns false if the power failed first.
-fn Store.try_set(edit self, record: Str, index: Size, value: u32) -> Bool {
-  _ = @set(@block_of(record), index, value) catch PowerCut(_) { return false }
-  true
-}
-
-fn store_with(records: [Name], blocks: Size, block_size: Size) -> Store {
-  var store = Store.mount(Chip.blank(blocks, block_size))
-  for record in records { store.create(record, face) }
-  store
-}
-
 // The blocks of a store's first three pages of one record, from the oldest to the newest.
 fn three_generations() -> List<Block> {
   var store = store_with(["a"], blocks: 3, block_size: 74)
-  for color in 1..=4 { expect store.try_set("a", 2, u32(color)) }
+  for color in 1..=4 { expect store.attempt("a", :set(2, u32(color))) }
   expect store.page(2).header.generation == 2
   store.chip.blocks
 }
@@ -111,7 +128,7 @@ test "a generation that's there twice is damage, even if it has been replaced" {
 test "blank spares are used before any erase, and then the wear is even" {
   var store = store_with(["a"], blocks: 4, block_size: 80)
   for color in 1..=500 {
-    expect store.try_set("a", 2, u32(color))
+    expect store.attempt("a", :set(2, u32(color)))
     rewrites = store.page(store.block_of("a")).header.generation
     expect store.erases().sum() == max(rewrites - 3, 0)
   }
@@ -128,13 +145,13 @@ fn check_every_cut(store: Store, index: Size, value: u32, seed: Int) {
   for flips in 0..10_000 {
     var trial = copy store
     trial.set_power(Power.cut_after(flips, seed + flips))
-    is_saved = trial.try_set("a", index, value)
+    is_saved = trial.attempt("a", :set(index, value))
     trial = trial.restarted()
     expect trial.values("a") == if is_saved { wanted } else { store.values("a") }
     expect trial.values("b") == store.values("b")
     if is_saved { return }
 
-    expect trial.try_set("a", index, value)
+    expect trial.attempt("a", :set(index, value))
     expect trial.restarted().values("a") == wanted
   }
 
@@ -143,35 +160,29 @@ fn check_every_cut(store: Store, index: Size, value: u32, seed: Int) {
 
 test "a cut at any bit of an edit, an erase or a rewrite leaves the old value" {
   var store = store_with(["a", "b"], blocks: 3, block_size: 80)
-  expect store.try_set("b", 0, 77)
+  expect store.attempt("b", :set(0, 77))
   updates: List<(Size, u32)> = [(0, 3), (1, 1), (2, 0xff8800), (0, 900), (2, 0x112233), (0, 0)]
   for (index, value) in List.filled(5, updates).flat_map(round => round) {
     check_every_cut(store, index, value, seed: value)
-    expect store.try_set("a", index, value)
+    expect store.attempt("a", :set(index, value))
   }
 
   expect store.erases().sum() >= 3
 }
 
-// Returns false if the power failed first.
-fn Store.try_remove(edit self, record: Str) -> Bool {
-  @remove(@block_of(record)) catch PowerCut(_) { return false }
-  true
-}
-
 test "a cut at any bit of a removal from a full chip leaves the record" {
   var store = store_with(["a", "b"], blocks: 3, block_size: 74)
-  for color in 1..=5 { expect store.try_set("a", 2, u32(color)) }
-  expect store.try_set("b", 0, 77)
+  for color in 1..=5 { expect store.attempt("a", :set(2, u32(color))) }
+  expect store.attempt("b", :set(0, 77))
   for flips in 0..10_000 {
     var trial = copy store
     trial.set_power(Power.cut_after(flips, seed: flips))
-    is_saved = trial.try_remove("a")
+    is_saved = trial.attempt("a", :remove)
     expect trial.restarted().labels == trial.labels
     trial = trial.restarted()
     expect trial.erases().sum() <= store.erases().sum() + 1
     if not is_saved {
-      expect trial.values("a") == [0, 0, 5] and trial.try_remove("a")
+      expect trial.values("a") == [0, 0, 5] and trial.attempt("a", :remove)
     }
 
     expect trial.restarted().find("a") is none and trial.restarted().values("b") == [77, 0, 0]
@@ -185,7 +196,7 @@ test "a tombstone outlasts its record's pages, though its block is the least wor
   var blocks = three_generations()
   for edit block in blocks { block.erases = 50 }
   var store = Store.mount(Chip.new(74, blocks + [Block.blank(74)]))
-  expect store.try_remove("a")
+  expect store.attempt("a", :remove)
 
   for block, record in ["b", "c", "d"] {
     store.create(record, face)
@@ -193,43 +204,35 @@ test "a tombstone outlasts its record's pages, though its block is the least wor
     expect store.find(record) == block and store.find("a") is none
   }
 
-  for color in 1..=2 { expect store.try_set("b", 2, u32(color)) }
+  for color in 1..=2 { expect store.attempt("b", :set(2, u32(color))) }
   expect store.find("b") == 3 and store.restarted().find("a") is none
 }
 
 test "a name that's created again starts at zero, on the smallest chip or a roomy one" {
   var store = store_with(["a"], blocks: each(2, 3, 9), block_size: 74)
   for _ in 0..10 {
-    expect store.try_set("a", 0, 77) and store.try_remove("a")
+    expect store.attempt("a", :set(0, 77)) and store.attempt("a", :remove)
     store.create("a", face)
     expect store.restarted().values("a") == [0, 0, 0]
   }
 }
 
-// Returns false if the power failed first.
-fn Store.try_alter(edit self, record: Str, changes: [FieldChange]) -> Bool {
-  _ = @alter(@block_of(record), changes) catch PowerCut(_) { return false }
-  true
-}
-
-fn Store.rooms(self, record: Str) -> List<Size> {
-  @page(@block_of(record)).fields.map(field => field.room())
-}
-
 test "a cut at any bit of an alter on a full chip leaves the old record" {
   var store = store_with(["a", "b"], blocks: 3, block_size: 74)
-  for color in 1..=5 { expect store.try_set("a", 2, u32(color)) }
-  expect store.try_set("a", 0, 9) and store.try_set("a", 1, 1) and store.try_set("b", 0, 77)
+  for color in 1..=5 { expect store.attempt("a", :set(2, u32(color))) }
+  expect store.attempt("a", :set(0, 9))
+    and store.attempt("a", :set(1, 1))
+    and store.attempt("b", :set(0, 77))
   changes: List<FieldChange> = [:drop("steps"), :rename("accent", "tint"), :add("steps", :counter)]
   for flips in 0..10_000 {
     var trial = copy store
     trial.set_power(Power.cut_after(flips, seed: flips))
-    is_saved = trial.try_alter("a", changes)
+    is_saved = trial.attempt("a", :alter(changes))
     trial = trial.restarted()
     expect trial.erases().sum() <= store.erases().sum() + 1
     if not is_saved {
       expect trial.pages == store.pages and trial.values("a") == [9, 1, 5]
-      expect trial.try_alter("a", changes)
+      expect trial.attempt("a", :alter(changes))
     }
 
     expect trial.restarted().values("a") == [1, 5, 0]
@@ -244,50 +247,49 @@ test "an alter flips no bits if the fields and their values end as they were" {
   var store = store_with(["a"], blocks: 2, block_size: 128)
   again: List<FieldChange> = [:drop("accent"), :add("accent", :color)]
   before = copy store.chip.blocks
-  expect store.try_alter("a", again) and store.chip.blocks == before
+  expect store.attempt("a", :alter(again)) and store.chip.blocks == before
 
-  expect store.try_set("a", 2, 7) and store.try_alter("a", again)
+  expect store.attempt("a", :set(2, 7)) and store.attempt("a", :alter(again))
   expect store.values("a") == [0, 0, 0] and store.page(1).header.generation == 1
 }
 
 test "a field that had used up its room is served first, under its new name too" {
   var store = store_with(["a"], blocks: 2, block_size: 128)
   expect store.rooms("a") == [36, 1, 28]
-  for color in 1..=8 { expect store.try_set("a", 2, u32(color)) }
+  for color in 1..=8 { expect store.attempt("a", :set(2, u32(color))) }
 
   (name_size, rooms) =
     each((1, [11, 2, 39, 2]), (18, [6, 1, 28, 2]), (30, [6, 1, 17, 1]), (43, [6, 1, 4, 1]))
-  expect store.try_alter("a", [:rename("accent", "shadow"), :add("n".repeat(name_size), :flag)])
+  expect store.attempt("a", :alter([
+    :rename("accent", "shadow"),
+    :add("n".repeat(name_size), :flag),
+  ]))
   expect store.rooms("a") == rooms
 }
 
 test "a new field gets about the room that it would have in a new record" {
   var store = store_with(["a"], blocks: 3, block_size: 4096)
   store.create("b", face[1..])
-  expect store.try_alter("b", [:add("steps", :counter)])
+  expect store.attempt("b", :alter([:add("steps", :counter)]))
   expect store.rooms("b")[2] > store.rooms("a")[0] / 2
-}
-
-// Returns false if the power failed first.
-fn Store.try_reset(edit self, record: Str, chosen: [Bool]) -> Bool {
-  _ = @reset(@block_of(record), chosen) catch PowerCut(_) { return false }
-  true
 }
 
 test "a cut at any bit of a reset on a full chip leaves all the old values" {
   var store = store_with(["a", "b"], blocks: 3, block_size: 74)
-  for color in 1..=5 { expect store.try_set("a", 2, u32(color)) }
-  expect store.try_set("a", 0, 3) and store.try_set("a", 1, 1) and store.try_set("b", 0, 77)
+  for color in 1..=5 { expect store.attempt("a", :set(2, u32(color))) }
+  expect store.attempt("a", :set(0, 3))
+    and store.attempt("a", :set(1, 1))
+    and store.attempt("b", :set(0, 77))
   chosen = [each(false, true), each(false, true), each(false, true)]
   wanted = List.filled_by(3, i => if chosen[i] { u32(0) } else { store.values("a")[i] })
   for flips in 0..10_000 {
     var trial = copy store
     trial.set_power(Power.cut_after(flips, seed: flips))
-    is_saved = trial.try_reset("a", chosen)
+    is_saved = trial.attempt("a", :reset(chosen))
     trial = trial.restarted()
     expect trial.erases().sum() <= store.erases().sum() + 1
     if not is_saved {
-      expect trial.values("a") == [3, 1, 5] and trial.try_reset("a", chosen)
+      expect trial.values("a") == [3, 1, 5] and trial.attempt("a", :reset(chosen))
     }
 
     expect trial.restarted().values("a") == wanted and trial.restarted().values("b") == [77, 0, 0]
@@ -299,18 +301,20 @@ test "a cut at any bit of a reset on a full chip leaves all the old values" {
 
 test "a reset flips no bits if its fields are zero, even by a patch" {
   var store = store_with(["a"], blocks: 2, block_size: 128)
-  expect store.try_set("a", 0, 3) and store.try_set("a", 0, 0) and store.try_set("a", 2, 7)
+  expect store.attempt("a", :set(0, 3))
+    and store.attempt("a", :set(0, 0))
+    and store.attempt("a", :set(2, 7))
   before = copy store.chip.blocks
-  expect store.try_reset("a", [true, true, false]) and store.chip.blocks == before
+  expect store.attempt("a", :reset([true, true, false])) and store.chip.blocks == before
 }
 
 test "a reset that changes one field writes just what a set would" {
   index = each(0..3)
   var store = store_with(["a"], blocks: 2, block_size: 100)
   for _ in 0..200 {
-    expect store.try_set("a", index, 1)
+    expect store.attempt("a", :set(index, 1))
     var by_set = copy store
-    expect store.try_reset("a", [true, true, true]) and by_set.try_set("a", index, 0)
+    expect store.attempt("a", :reset([true, true, true])) and by_set.attempt("a", :set(index, 0))
     expect store.chip.blocks == by_set.chip.blocks
   }
 
@@ -319,10 +323,12 @@ test "a reset that changes one field writes just what a set would" {
 
 test "a reset's rewrite favors a field that used up its room, whether or not it's reset" {
   var store = store_with(["a"], blocks: 2, block_size: 128)
-  for color in 1..=8 { expect store.try_set("a", 2, u32(color)) }
-  expect store.try_set("a", 0, 3) and store.try_set("a", 1, 1) and store.rooms("a") == [36, 1, 28]
+  for color in 1..=8 { expect store.attempt("a", :set(2, u32(color))) }
+  expect store.attempt("a", :set(0, 3))
+    and store.attempt("a", :set(1, 1))
+    and store.rooms("a") == [36, 1, 28]
 
-  expect store.try_reset("a", [true, true, each(false, true)])
+  expect store.attempt("a", :reset([true, true, each(false, true)]))
   expect store.rooms("a")[2] >= 28 + Kind.color.min_room and store.page(1).header.generation == 1
 }
 
@@ -349,7 +355,7 @@ fn check_against_model(updates: [Update], blocks: Size, block_size: Size, seed: 
     before = copy store.chip.blocks
 
     if update.cut_after is some(flips) { store.set_power(Power.cut_after(flips % 900, seed)) }
-    if store.try_set(record, index, value) { model[number][index] = value }
+    if store.attempt(record, :set(index, value)) { model[number][index] = value }
     expect store.restarted().pages == store.pages
     store = store.restarted()
     expect [store.values("a"), store.values("b")] == model
