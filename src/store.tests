@@ -69,28 +69,6 @@ test "a record that can't be created changes nothing" {
   expect store.chip.blocks == before
 }
 
-test "an interrupted create leaves no record, and trying again needs no erase" {
-  for flips in 0..10_000 {
-    var store = Store.mount(Chip.blank(2, 128))
-    store.set_power(Power.cut_after(flips, seed: flips))
-    is_saved = {
-      store.create("a", face)
-      true
-    } catch PowerCut(_) {
-      false
-    }
-
-    store = store.restarted()
-    expect (store.find("a") is not none) == is_saved
-    if is_saved { return }
-
-    store.create("a", face)
-    expect store.find("a") == 0 and store.erases() == [0, 0]
-  }
-
-  panic("the create never finished")
-}
-
 test "a chip that no power cut could have left is refused" {
   var store = Store.mount(Chip.blank(3, 128))
   store.create("a", face)
@@ -137,25 +115,51 @@ test "blank spares are used before any erase, and then the wear is even" {
   expect store.erases().all(erases => erases <= store.erases().sum().ceil_div(4))
 }
 
-// Tries a cut after each bit that the update flips. After each, it checks what's found on
-// restarting, and that the update can then be finished.
-fn check_every_cut(store: Store, index: Size, value: u32, seed: Int) {
-  var wanted = store.values("a")
-  wanted[index] = value
+fn Store.values_if_found(self, record: Str) -> List<u32>? {
+  if @find(record) is none { none } else { @values(record) }
+}
+
+// Tries a cut after each bit that an action on record "a" flips. After each, it checks what's found
+// on restarting, and that the action can then be finished. That has to leave the `wanted` values,
+// or for none no such record. Returns the finished store of each trial.
+fn check_every_cut(
+  store: Store,
+  action: Action,
+  wanted: List<u32>?,
+  seed: Int = 0,
+) -> ignorable List<Store> {
+  var finished = List<Store>()
   for flips in 0..10_000 {
     var trial = copy store
     trial.set_power(Power.cut_after(flips, seed + flips))
-    is_saved = trial.attempt("a", :set(index, value))
+    is_saved = trial.attempt("a", action)
+    expect trial.restarted().labels == trial.labels
     trial = trial.restarted()
-    expect trial.values("a") == if is_saved { wanted } else { store.values("a") }
-    expect trial.values("b") == store.values("b")
-    if is_saved { return }
+    expect trial.erases().sum() <= store.erases().sum() + 1
+    if not is_saved {
+      expect trial.pages == store.pages
+      for record in ["a", "b"] {
+        expect trial.values_if_found(record) == store.values_if_found(record)
+      }
 
-    expect trial.attempt("a", :set(index, value))
-    expect trial.restarted().values("a") == wanted
+      expect trial.attempt("a", action)
+      trial = trial.restarted()
+    }
+
+    expect trial.values_if_found("a") == wanted
+    expect trial.values_if_found("b") == store.values_if_found("b")
+    finished.push(trial)
+    if is_saved { return finished }
   }
 
-  panic("the update never finished")
+  panic("the action never finished")
+}
+
+test "an interrupted create leaves no record, and trying again needs no erase" {
+  blank = Store.mount(Chip.blank(2, 128))
+  for finished in check_every_cut(blank, :create, wanted: [0, 0, 0]) {
+    expect finished.find("a") == 0 and finished.erases() == [0, 0]
+  }
 }
 
 test "a cut at any bit of an edit, an erase or a rewrite leaves the old value" {
@@ -163,33 +167,39 @@ test "a cut at any bit of an edit, an erase or a rewrite leaves the old value" {
   expect store.attempt("b", :set(0, 77))
   updates: List<(Size, u32)> = [(0, 3), (1, 1), (2, 0xff8800), (0, 900), (2, 0x112233), (0, 0)]
   for (index, value) in List.filled(5, updates).flat_map(round => round) {
-    check_every_cut(store, index, value, seed: value)
+    var wanted = store.values("a")
+    wanted[index] = value
+    check_every_cut(store, :set(index, value), wanted, seed: value)
     expect store.attempt("a", :set(index, value))
   }
 
   expect store.erases().sum() >= 3
 }
 
-test "a cut at any bit of a removal from a full chip leaves the record" {
+// Its one spare has an old page of "a", so the next rewrite begins with an erase.
+fn full_chip(steps: u32, dark: u32) -> Store {
   var store = store_with(["a", "b"], blocks: 3, block_size: 74)
   for color in 1..=5 { expect store.attempt("a", :set(2, u32(color))) }
+  expect store.attempt("a", :set(0, steps)) and store.attempt("a", :set(1, dark))
   expect store.attempt("b", :set(0, 77))
-  for flips in 0..10_000 {
-    var trial = copy store
-    trial.set_power(Power.cut_after(flips, seed: flips))
-    is_saved = trial.attempt("a", :remove)
-    expect trial.restarted().labels == trial.labels
-    trial = trial.restarted()
-    expect trial.erases().sum() <= store.erases().sum() + 1
-    if not is_saved {
-      expect trial.values("a") == [0, 0, 5] and trial.attempt("a", :remove)
-    }
+  expect store.values("a") == [steps, dark, 5] and store.values("b") == [77, 0, 0]
+  store
+}
 
-    expect trial.restarted().find("a") is none and trial.restarted().values("b") == [77, 0, 0]
-    if is_saved { return }
-  }
+test "a cut at any bit of a removal from a full chip leaves the record" {
+  check_every_cut(full_chip(steps: 0, dark: 0), :remove, wanted: none)
+}
 
-  panic("the removal never finished")
+test "a cut at any bit of an alter on a full chip leaves the old record" {
+  changes: List<FieldChange> = [:drop("steps"), :rename("accent", "tint"), :add("steps", :counter)]
+  check_every_cut(full_chip(steps: 9, dark: 1), :alter(changes), wanted: [1, 5, 0])
+}
+
+test "a cut at any bit of a reset on a full chip leaves all the old values" {
+  store = full_chip(steps: 3, dark: 1)
+  chosen = [each(false, true), each(false, true), each(false, true)]
+  wanted = List.filled_by(3, i => if chosen[i] { u32(0) } else { store.values("a")[i] })
+  check_every_cut(store, :reset(chosen), wanted)
 }
 
 test "a tombstone outlasts its record's pages, though its block is the least worn" {
@@ -215,32 +225,6 @@ test "a name that's created again starts at zero, on the smallest chip or a room
     store.create("a", face)
     expect store.restarted().values("a") == [0, 0, 0]
   }
-}
-
-test "a cut at any bit of an alter on a full chip leaves the old record" {
-  var store = store_with(["a", "b"], blocks: 3, block_size: 74)
-  for color in 1..=5 { expect store.attempt("a", :set(2, u32(color))) }
-  expect store.attempt("a", :set(0, 9))
-    and store.attempt("a", :set(1, 1))
-    and store.attempt("b", :set(0, 77))
-  changes: List<FieldChange> = [:drop("steps"), :rename("accent", "tint"), :add("steps", :counter)]
-  for flips in 0..10_000 {
-    var trial = copy store
-    trial.set_power(Power.cut_after(flips, seed: flips))
-    is_saved = trial.attempt("a", :alter(changes))
-    trial = trial.restarted()
-    expect trial.erases().sum() <= store.erases().sum() + 1
-    if not is_saved {
-      expect trial.pages == store.pages and trial.values("a") == [9, 1, 5]
-      expect trial.attempt("a", :alter(changes))
-    }
-
-    expect trial.restarted().values("a") == [1, 5, 0]
-      and trial.restarted().values("b") == [77, 0, 0]
-    if is_saved { return }
-  }
-
-  panic("the alter never finished")
 }
 
 test "an alter flips no bits if the fields and their values end as they were" {
@@ -272,31 +256,6 @@ test "a new field gets about the room that it would have in a new record" {
   store.create("b", face[1..])
   expect store.attempt("b", :alter([:add("steps", :counter)]))
   expect store.rooms("b")[2] > store.rooms("a")[0] / 2
-}
-
-test "a cut at any bit of a reset on a full chip leaves all the old values" {
-  var store = store_with(["a", "b"], blocks: 3, block_size: 74)
-  for color in 1..=5 { expect store.attempt("a", :set(2, u32(color))) }
-  expect store.attempt("a", :set(0, 3))
-    and store.attempt("a", :set(1, 1))
-    and store.attempt("b", :set(0, 77))
-  chosen = [each(false, true), each(false, true), each(false, true)]
-  wanted = List.filled_by(3, i => if chosen[i] { u32(0) } else { store.values("a")[i] })
-  for flips in 0..10_000 {
-    var trial = copy store
-    trial.set_power(Power.cut_after(flips, seed: flips))
-    is_saved = trial.attempt("a", :reset(chosen))
-    trial = trial.restarted()
-    expect trial.erases().sum() <= store.erases().sum() + 1
-    if not is_saved {
-      expect trial.values("a") == [3, 1, 5] and trial.attempt("a", :reset(chosen))
-    }
-
-    expect trial.restarted().values("a") == wanted and trial.restarted().values("b") == [77, 0, 0]
-    if is_saved { return }
-  }
-
-  panic("the reset never finished")
 }
 
 test "a reset flips no bits if its fields are zero, even by a patch" {
