@@ -348,25 +348,3 @@ test "it still agrees after thousands of updates and cuts" {
 
   expect check_against_model(updates, blocks: 4, block_size: 100, seed: 1).erases().sum() > 300
 }
-
-// Saves `count` colors, each to one of `busy`, and returns how many rewrites that took.
-fn paint(edit store: Store, busy: [Size], count: Size) -> Int {
-  var rng = random.new(count), rewrites = 0
-  for color in 1..=count {
-    block = store.block_of("palette")
-    if store.set(block, busy[rng.below(busy.size)], u32(color)) != block { rewrites += 1 }
-  }
-
-  rewrites
-}
-
-test "the layout follows a designer whose habits change" {
-  var store = Store.mount(Chip.blank(2, 1024))
-  store.create("palette", List.filled_by(8, i => Declaration { name: "c{i}", kind: :color }))
-
-  // The page has room for about 290 patches, so 6,000 colors can't take fewer than 20 rewrites. If
-  // each field kept its first room, one busy field would need about 160.
-  expect paint(edit store, busy: [0], count: 6000) <= 30
-  expect paint(edit store, busy: [5, 6, 6, 6], count: 6000) <= 30
-  expect paint(edit store, busy: [0, 1, 2, 3, 4, 5, 6, 7], count: 6000) <= 35
-}

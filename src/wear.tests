@@ -80,9 +80,11 @@ table Sample     | kind: Kind | largest_step: Size {
   fast_counters  | :counter   | 100
 }
 
-test "so do those of any kind and number of fields, even beside idle ones or after a burst" {
+test "random edits of any kind and number of fields take at most twice the first layout's rewrites" {
   set_time_limit(120s)
   (sample, block_size) = (each(Sample.all), each(128, 256, 512))
+
+  // That holds beside idle fields too, and after a burst of edits to one field.
   (idle_percent, burst) = each((0, 0), (25, 0), (0, 3000))
   for fields in 2..block_size {
     kinds = List.filled(fields, sample.kind)
@@ -129,6 +131,22 @@ test "fields that take turns, or are busy for a spell, still get the room that t
   })
 
   expect_within_a_quarter(taken, usual)
+}
+
+// Each edit goes to a random one of `busy`.
+fn edits_among(busy: [Size], count: Size) -> List<Edit> {
+  var rng = random.new(count)
+  List.filled_by(count, _ => Edit { field: busy[rng.below(busy.size)] })
+}
+
+test "the layout follows a designer whose habits change" {
+  var flash = new_store(List.filled(8, Kind.color), block_size: 1018)
+
+  // The page has room for about 290 patches, so 6,000 colors can't take fewer than 20 rewrites. If
+  // each field kept its first room, one busy field would need about 160.
+  expect rewrites(edit flash, edits_among([0], count: 6000)) <= 30
+  expect rewrites(edit flash, edits_among([5, 6, 6, 6], count: 6000)) <= 30
+  expect rewrites(edit flash, edits_among([0, 1, 2, 3, 4, 5, 6, 7], count: 6000)) <= 35
 }
 
 // Of five counters, five flags and five colors, the first of each kind is the busiest.
