@@ -133,3 +133,20 @@ test "whenever a signal comes, a script stops promptly and has saved what it say
     expect exit_code == Int(signal.exit_code())
   })
 }
+
+test "a single edit that the disk stops names no line" with scenarios {
+  with_watch(() => {
+    break_disk(:sync, after: 1)
+    outcome = run_command("add w face steps")
+    expect outcome.exit_code == 2 and outcome.stderr.starts_with(`flashrec: "w": `)
+  })
+}
+
+test "a signal ends a single edit at once, even while it saves" with scenarios {
+  with_watch(() => {
+    process = start_slowly("add w face steps", lines: "")
+    scenarios.wait(15s)
+    process.signal(:int)
+    expect process.wait_for_exit(1s) == 130 and process.stderr() == ""
+  })
+}
