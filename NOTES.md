@@ -45,8 +45,9 @@
   are pooled and split evenly, still after priority.
 - When a `set`, an `add` or a `reset` rewrites the page, such a counter's tally also gets the spare
   bytes of its room, which make no whole slot. An `alter` doesn't give them.
-- In an `alter`, if the staying fields that had used up their room can't all keep it, they share the
-  loss in proportion. A new field counts as idle, with the room that `create` would have given it.
+- In an `alter`, every field gets its minimum room first. If the staying fields that had used up theirs
+  can't then all keep it, they share the loss in proportion. A new field counts as idle, with the room
+  that `create` would have given it.
 - In a `reset`, a field whose zero wouldn't have fitted counts as having used up its room.
 
 ### Scripts
