@@ -1,17 +1,39 @@
 # flashrec
 
-A record store for simulated flash, which saves small edits without erasing. A record has counters,
-flags and colors, and fills one page. A counter counts by clearing tally bits, and any other edit
-goes in a reserved patch slot. When a field runs out of room, the page is rewritten through a spare
-block, and its space is divided again by how it was used. The chip is kept in one image file.
+flashrec stores small values that change often, such as a watch face's step counts, flags and colors,
+on a simulated flash chip. It erases the chip as seldom as it can, and an edit that a power cut
+interrupts reads as exactly the old value or the new one. You can cut the power at any bit, and then
+see the values and the erase counts. The chip is kept in one file, which is called its *image*.
 
-## Using it
-Build it with `stet build -o flashrec`, and then:
+## Why a small edit is costly
+A write to flash can only turn ones into zeros. The only way to turn a zero back into a one is to erase
+the whole *block* that it's in, which usually has thousands of bytes. Erases are slow, and each one
+wears the block. So overwriting a step count in the ordinary way would cost an erase almost every time.
+
+flashrec leaves blank room for later edits instead. A *record* is a named group of *fields*, and each
+field is a counter, a flag or a color. A record is stored as a *page*, which fills one block and gives
+each field some room. A counter counts up by clearing the bits of its *tally*. Any other change is
+written to one of the field's blank *patch slots*.
+
+When a field runs out of room, the page is *rewritten* to a free block, which is called a *spare*, and
+that may take an erase. The new page's room is divided by how the old page was used, and the fields
+that ran out are served first.
+
+## Trying it
+You need the Stet toolchain. Build the program from the top of this project:
+
+    $ stet build -o flashrec
+
+Then make a chip, give it a record, and edit two of its fields:
 
     $ ./flashrec format watch.img
     $ ./flashrec create watch.img face steps:counter dark:flag accent:color
     $ ./flashrec add watch.img face steps 12
     $ ./flashrec set watch.img face accent ff8800
+
+Now cut the power after nine bits of the next edit. The color keeps its old value, and none of the
+eight blocks has been erased:
+
     $ ./flashrec set watch.img face accent 0044cc --cut-after 9
     flashrec: the power was cut
     $ ./flashrec show watch.img
@@ -20,7 +42,8 @@ Build it with `stet build -o flashrec`, and then:
     face accent #ff8800
     erases: 0 (0 0 0 0 0 0 0 0)
 
-Twenty thousand color changes cost ten erases, and the color ends up with most of the page:
+`run` takes a script with an edit on each line. Twenty thousand color changes cost ten erases, and the
+color ends up with most of the page:
 
     $ seq -f 'set face accent %06g' 20000 | ./flashrec run watch.img
     $ ./flashrec layout watch.img
@@ -29,6 +52,17 @@ Twenty thousand color changes cost ten erases, and the color ends up with most o
       dark (flag): 7 B, 0/56 slots
       accent (color): 3809 B, 590/1218 slots
 
+You can also change which fields a record has, and put values back to zero:
+
+    $ ./flashrec alter watch.img face drop:dark rename:accent:tint add:hands:color
+    $ ./flashrec reset watch.img face steps
+    $ ./flashrec show watch.img
+    face steps 0
+    face tint #020000
+    face hands #000000
+    erases: 11 (2 2 2 1 1 1 1 1)
+
+## Commands
 | Command | What it does |
 |-|-|
 | `format IMAGE` | Makes a blank chip, with `--blocks` (8) of `--block-size` (4096) bytes. It never overwrites a file |
@@ -38,32 +72,18 @@ Twenty thousand color changes cost ten erases, and the color ends up with most o
 | `get IMAGE RECORD FIELD` | Prints a value |
 | `set IMAGE RECORD FIELD VALUE` | Sets a counter to a number, a flag to `on` or `off`, or a color to six hex digits |
 | `add IMAGE RECORD FIELD [AMOUNT]` | Adds to a counter, by default 1 |
-| `reset IMAGE RECORD [FIELD...]` | Puts the named fields back to 0, off or #000000, or all of the record's if none is named |
+| `reset IMAGE RECORD [FIELD...]` | Puts the named fields back to zero, or all of the record's if none is named |
 | `run IMAGE` | Carries out `create`, `alter`, `remove`, `set`, `add` and `reset` lines from standard input, written without IMAGE |
 | `show IMAGE` | Prints every value, and the erase counts in total and for each block |
 | `layout IMAGE` | Prints each field's room, and how much of it is used |
 
-An `alter`'s changes apply from left to right, and together are one update. A new field goes last, at
-zero, and the fields that stay keep their kinds, values and order:
-
-    $ ./flashrec alter watch.img face drop:dark rename:accent:tint add:hands:color
-
-A `reset` is one update too, however many fields it changes:
-
-    $ ./flashrec reset watch.img face steps tint
-
-A new name can't begin with a dash. If an older image has such a name, use it in a script, or put `--`
-before the record's name and after any options. `alter` can rename such a field:
-
-    $ ./flashrec add old.img -- face -h 12
-    $ ./flashrec reset old.img -- face --
-    $ ./flashrec alter old.img face rename:-h:hours
+A new field starts at zero, which is 0, off or #000000. An `alter`'s changes apply from left to right.
+A field that it adds goes last, and those that stay keep their kinds, values and order. An `alter` or a
+`reset` is one update, however many fields it changes.
 
 Each line of a script is its own update, so a power cut keeps the lines before it. If any line is
-refused, none is saved.
-
-Every line of a script has to end with LF or CR LF, and may have no other CR, even if it's a comment.
-One UTF-8 byte order mark at the start is skipped.
+refused, none is saved. Every line has to end with LF or CR LF, and may have no other CR, even if it's
+a comment. One UTF-8 byte order mark at the start is skipped.
 
 `create`, `alter`, `remove`, `set`, `add`, `reset` and `run` take `--cut-after N`, which cuts the
 power once N bits have flipped, even in the middle of a write or an erase. `--seed` picks which of
@@ -73,56 +93,79 @@ The exit code is 0 when the work is saved, 1 for a request that's refused, 2 for
 or a file that can't be used, standard output included, and 3 for a power cut. Commands on the same
 image take turns.
 
+### If a script is stopped
 If a disk failure, SIGINT, SIGTERM or SIGHUP stops `run` while it saves, it says "stopped at line N".
 Every line before N is saved, and none after it.
 - After a signal, line N isn't saved, so `tail -n +N` gives the rest of the script. `run` ends by that
   signal, or exits with 0 if every line was saved. Before saving begins, a signal just ends it.
 - After a disk failure, line N may be saved or not, so look at its record before you go on.
 
+### If an old image has a name that begins with a dash
+A new name can't begin with a dash, but earlier versions allowed it. Use such a name in a script, or
+put `--` before the record's name and after any options. `alter` can rename such a field. These lines
+aren't part of the example above, and only work on an old image with fields named `-h` and `--`:
+
+    ./flashrec add old.img -- face -h 12
+    ./flashrec reset old.img -- face --
+    ./flashrec alter old.img face rename:-h:hours
+
 ## Limits
+
+### Data can be lost or wrong
 - **Damage that no power cut made can go unnoticed, and bring back old data.** There's no checksum.
-  One stray bit in a header can look like a power cut, and the record then silently goes back to an
-  older page, or vanishes if it has none. That can bring back old values, a dropped field or a
+  One stray bit in a page's header can look like a power cut, and the record then silently goes back to
+  an older page, or vanishes if it has none. That can bring back old values, a dropped field or a
   removed record. A stray bit elsewhere in a page can read as an edit.
+- Damage that is noticed, even in an old page, makes the whole image unusable. No command repairs it.
+- Copying over an image during a save can give false values, with no warning.
+- A script that's cut short just after a newline looks whole, and is carried out.
+- A kill or a real power loss can't name the line at which it stopped a script.
+- A command that exits with 2 because the disk failed may still have saved its update.
+- `get` and `show` never write. After a kill or a failed disk they can print an update that was never
+  reported as saved, and that a power loss would still undo. The next edit makes it last.
+
+### What a chip holds
+- A chip has 2 to 4,096 blocks of 64 to 65,536 bytes.
+- A chip of N blocks holds N − 1 records, since one block always stays a spare.
+- Each record has to fit in one block. It needs 17 bytes, plus 16 for each counter, 11 for each flag
+  and 14 for each color, plus the length of every name.
 - Removing or dropping doesn't wipe anything. The old bytes stay in the image until their block is
   erased for another page.
-- A command that exits with 2 because the disk failed may still have saved its update.
-- A chip has 2 to 4,096 blocks of 64 to 65,536 bytes.
-- A chip of N blocks holds N − 1 records, and each has to fit in one block. A record needs 17 bytes,
-  plus 16 for each counter, 11 for each flag and 14 for each color, plus the length of every name.
+
+### Erases and wear
 - A `reset` that changes two or more fields rewrites the page, so that a cut can't leave it half
   done. That can cost an erase, even if every field has room.
 - Idle records never move, so on a full chip one busy record wears out two blocks while the rest
   stay new.
-- The simulated chip counts the erases. A real chip could only keep an estimate.
-- Priority goes by a counter's whole room, so one that ran out of patch slots can gain bytes and
-  still lose a slot to its tally.
+- The simulated chip counts the erases, apart from its blocks. A real chip could only keep an estimate.
+- Priority for room goes by a counter's whole room, so one that ran out of patch slots can gain bytes
+  and still lose a slot to its tally.
 - Random edits of equally busy fields of one kind should take at most twice the rewrites of keeping
   the first layout, but priority comes first. Each field that fills up has to gain a slot, which on a
   nearly full page leaves others a slot short. So 20,000 edits of 25 colors in 512 bytes take about
   2,000 rewrites, where the first layout would take 1,200.
-- A layout goes by just the last page's use, so uneven use can be taken for chance. That should add at
-  most a quarter to the rewrites of fields that are edited in turn or in spells, of one busy field, or
-  of a watch's year of saves. The bounds needn't hold for nearly full or very small pages:
-  - On a nearly full page, uneven random use can take twice the rewrites, and one busy field among
-    others that are edited at random can take half as many again.
-  - Four to six counters that take turns, in spells of up to 20 adds and blocks of up to 256 bytes,
-    can take up to ten times as many at a few block sizes.
-- `get` and `show` never write. After a kill or a failed disk they can print an update that was never
-  reported as saved, and that a power loss would still undo. The next edit makes it last.
-- A script that's cut short just after a newline looks whole, and is carried out.
-- A kill or a real power loss can't name the line at which it stopped a script.
-- A script is held in memory until it ends. That's up to two blocks for each page that it writes:
-  4,000 lines took 254 MB with a record that fills a 64 KB block.
+- A layout goes by just the last page's use, so uneven use can be taken for chance, and get an even
+  split. That should add at most a quarter to the rewrites of fields that are edited in turn or in
+  spells, of one busy field, or of a watch's year of saves.
+- Those bounds on rewrites needn't hold for nearly full or very small pages. On a nearly full page,
+  taking uneven use for chance can double the rewrites, and one busy field among others that are edited
+  at random can take half as many again. Four to six counters that take turns, in spells of up to 20
+  adds and blocks of up to 256 bytes, can take up to ten times as many at a few block sizes.
+
+### Memory and time
+- A script is held in memory until its last line has been accepted. That's up to two blocks for each
+  page that it writes: 4,000 lines took 254 MB with a record that fills a 64 KB block.
 - Many resets need much memory, even for a small record, since each can write a page. With 64 KB
   blocks, a script with 5,000 resets of four fields took 340 MB.
-- Slow syncs slow a long script, and other commands wait for it. The 20,000 color changes above make
-  40,000 syncs, so they take two minutes at 3 ms each.
-- Copying over an image during a save can give false values, with no warning.
-- Help that can't be written exits with 101.
+- Each change is synced to the disk, so slow syncs slow a long script, and other commands wait for it.
+  The 20,000 color changes above make 40,000 syncs, which take two minutes at 3 ms each.
+
+### Output
+- If the text of `--help` can't be written, the program exits with 101.
 
 ## What's proved
-These rules are about the simulated chip in memory, and not the image file. They hold after any
+`stet prove --thorough` proves the rules below for every input, from the claims in the source.
+They're about the simulated chip in memory, and not the image file. They hold after any
 number of power cuts, where a cut leaves each bit as it was or as it was going to be. They don't
 cover other damage (see Limits), or a command that's stopped by a check at run time (see below).
 
@@ -179,30 +222,43 @@ are used. Priority is proved in bytes, so a counter may still end up with fewer 
 - Every field of a new page has at least one patch slot.
 
 ## What's only tested
-- That the image file holds the chip's bits and erase counts, and so that a saved update is never
-  lost. The tests include kills, power losses and disk failures of the real machine, edits that
-  follow a command that failed, and several runs at once. Just the order of the steps is proved: an
-  edit succeeds only after a save, and a save syncs each change that it's given before the next.
-- That a stopped script has saved just what it says, at any signal or disk failure. Two parts are
-  proved: a save that returns has synced the changes that it counts, and the line that's named is the
-  one that such a count falls in. Noting where each line's changes begin is only tested.
-- The command line, scripts, exit codes, and what `show` and `layout` print. That includes
-  `--cut-after` cutting at the right bit, and a refused script saving none of its lines.
-- Turning text into values, declarations and changes, and values back into text.
-- That the bytes are in the format that saved images have.
-- That the rest of a page's space, and a counter's split between tally and slots, follow the use,
-  and that wear is spread over time. So is the number of rewrites that a run of edits takes.
+`stet test --thorough --scripts` tries the following on many cases, but they aren't proved.
+- The image file holds the chip's bits and erase counts, and so a saved update is never lost. The
+  tests include kills, power losses and disk failures of the real machine, edits that follow a command
+  that failed, and several runs at once. Just the order of the steps is proved: an edit succeeds only
+  after a save, and a save syncs each change that it's given before the next.
+- A stopped script has saved just what it says, at any signal or disk failure. Two parts are proved: a
+  save that returns has synced the changes that it counts, and such a count is turned into the line
+  that it falls in. Noting where each line's changes begin is only tested.
+- The command line, scripts, exit codes, `show` and `layout` work as described above. For example,
+  `--cut-after` cuts at the right bit, and a refused script saves none of its lines.
+- Text is turned into the right values, declarations and changes, and values back into text.
+- The bytes are in the format that saved images have.
+- The rest of a page's space, and a counter's split between tally and slots, follow the use.
+- Wear is spread over time, and a run of edits stays within the bounds on rewrites that Limits gives.
 
 ## What's checked at run time
-That a new layout exactly fills its page, and that indexes and numbers are in range. A failed check
-stops the command before it saves anything. It isn't proved that these checks always pass.
+The program checks that each new layout exactly fills its page, and that indexes and numbers are in
+range. A failed check stops the command before it saves anything. It isn't proved that these checks
+always pass.
 
 ## How it's built
-src/store.stet is the place to start. It rests on page.stet, field.stet and area.stet for edits in
-place, layout.stet and usage.stet for resizing, and header.stet and seal.stet for a page's header.
-chance.stet says when differences in use are only chance, and shouldn't be followed.
-plan.stet works out an alter's fields. A removal writes a page with no fields, called a tombstone, and
-label.stet says which of those aren't spares yet, because they still hide an older page.
-chip.stet and power.stet are the simulated flash, and image.stet keeps it in a file.
-script.stet runs a script, and progress.stet and interrupts.stet let its save stop at a named line.
-census.stet defines the terms of the claims about a restart.
+NOTES.md has the rules that must always hold. The code is in src/, and store.stet is the place to start.
+
+| Files | Their job |
+|-|-|
+| main.stet, report.stet | They read the command line, and print the answers and messages |
+| saving.stet, job.stet | They open an image, carry out an edit or a script, and save it |
+| script.stet, progress.stet, interrupts.stet | They run a script, and let its save stop at a named line |
+| commands.stet, plan.stet | They turn names and text into edits, and work out an `alter`'s fields |
+| store.stet | It finds each record's page, and rewrites it to a spare |
+| label.stet | A removal writes a page with no fields, called a *tombstone*. This says which of those aren't spares yet, because they still hide an older page |
+| page.stet, field.stet, area.stet | They put a page together, and edit it in place |
+| header.stet, seal.stet | They write a page's header, and tell a whole one from a torn one |
+| usage.stet, chance.stet | They see how each field was used, and which differences are only chance |
+| layout.stet, tally.stet | They divide a page among its fields, and a counter's room between tally and slots |
+| chip.stet, power.stet, image.stet | They simulate the flash and its power, and keep it in a file |
+| census.stet | It defines the terms of the claims about a restart |
+
+A module's tests are beside it, and wear.tests counts the rewrites of long runs. main.tests and
+src/end_to_end/ run the whole program on a simulated machine, and the scripts in test/ run the built one.
